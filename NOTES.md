@@ -1,0 +1,15 @@
+# Notes
+
+## Open questions
+- **What does a clear do in the middle of an overload?** For now it zeroes the count and opens the latch. If the run goes on, its next sample closes the latch again, so that a stalled motor can't look healthy, but the run isn't counted twice.
+- **What is a NaN or an infinite sample?** Refusing its block would make the readings depend on how the samples were divided. For now it's an overloaded sample, so that it's noticed, and the bar and the averages take it as silence. An infinity is held as a peak, and is dropped when its hold ends.
+- **How much quieter is "far quieter than the rest"?** For now it's 10 dB under the mean power of all the stretches that aren't silent, as in broadcast loudness meters, and the user can change it. So quiet stretches do count once they're nearly all that there is.
+
+## Rules that must always hold
+1. My readings are identical however I divide the samples into blocks.
+2. A held peak is never below a sample that arrived within its hold time.
+3. Each run of overloaded samples is counted exactly once.
+4. An overload stays latched until I clear it.
+5. Pauses don't drag my long-term level down.
+6. The bar rises and falls at the speeds that I chose, and one bad sample can't jam it.
+7. One channel's samples never show on another channel.
