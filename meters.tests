@@ -1,0 +1,74 @@
+import math { tau }
+
+// One sample lasts a millisecond.
+const mono = Settings { sample_rate: 1000.0 }
+
+// A 50 Hz sine, at mono's sample rate.
+fn hum(amplitude: F64, samples: Size) -> List<F32> {
+  List.filled_by(samples, i => F32(amplitude * (tau * F64(i) / 20.0).sin()))
+}
+
+test "a new meter shows silence" {
+  expect Meter.new(mono).reading(0) == Reading { bar: 0.0, rms: 0.0 }
+}
+
+test "the bar rises by its attack and falls by its release" {
+  var meter = Meter.new(Settings { ..mono, attack: 20ms, release: 500ms })
+  meter.feed([-1.0; 20])
+  expect meter.reading(0).bar.is_near(0.632, 0.001)
+
+  meter.feed([1.0; 500])
+  meter.feed([0.0; 500])
+  expect meter.reading(0).bar.is_near(0.368, 0.001)
+}
+
+test "power is averaged over its own time" {
+  var meter = Meter.new(Settings { ..mono, averaging: 50ms })
+  meter.feed([2.0; 50])
+  expect meter.reading(0).rms.powi(2).is_near(4.0 * 0.632, 0.001)
+}
+
+test "mains hum gives a steady bar and its true rms" {
+  var meter = Meter.new(mono)
+  meter.feed(hum(10.0, 3000))
+  settled = meter.reading(0).bar
+  for sample in hum(10.0, 40) {
+    meter.feed([sample])
+    expect decibels(meter.reading(0).bar, settled).abs() < 0.2
+    expect meter.reading(0).rms.is_near(7.071, 0.03)
+  }
+}
+
+test "a sample that isn't finite is silence to the bar and the power" {
+  var meter = Meter.new(mono), expected = Meter.new(mono)
+  meter.feed([0.5, each(F32.nan(), F32.infinity(), -F32.infinity()), 0.5])
+  expected.feed([0.5, 0.0, 0.5])
+  expect meter.reading(0).bar == expected.reading(0).bar
+  expect meter.reading(0).rms == expected.reading(0).rms
+}
+
+test "a block may end partway through the channels" {
+  var meter = Meter.new(Settings { ..mono, channels: 3, attack: 0s })
+  meter.feed([1.0, 2.0])
+  meter.feed_channel(1, [5.0])
+  meter.feed([3.0, 4.0])
+  expect [0, 1, 2].map(channel => meter.reading(channel).bar) == [4.0, 5.0, 3.0]
+}
+
+test "a setting that makes no sense is refused by name" {
+  for sample_rate in [0.0, -1.0, F64.nan(), F64.infinity()] {
+    expect Meter.new(Settings { sample_rate }) fails :sample_rate
+  }
+
+  expect Meter.new(Settings { ..mono, channels: 0 }) fails :channels
+  expect Meter.new(Settings { ..mono, attack: -1us }) fails :attack
+  expect Meter.new(Settings { ..mono, release: -1us }) fails :release
+  expect Meter.new(Settings { ..mono, averaging: -1us }) fails :averaging
+}
+
+expect "{InvalidSetting.attack}" == "attack must be at least 0s"
+
+expect decibels(1.0) == 0.0
+expect decibels(0.5).is_near(-6.0206, 1e-4)
+expect decibels(50.0, reference: 5.0) == 20.0
+expect decibels(0.0) == -F64.infinity()
