@@ -59,5 +59,16 @@ pub fn Meter.reading(self, channel: Int) -> Reading {
   @channels[channel].reading()
 }
 
+// Zeroes a channel's count of overloads, and opens its latch. A run that carries on closes the
+// latch again, but isn't counted twice.
+pub fn Meter.clear_overloads(edit self, channel: Int) {
+  require 0 <= channel < @channel_count()
+
+  claim never allocates
+  claim @reading(channel).overloads == 0 and not @reading(channel).is_latched
+
+  @channels[channel].clear_overloads()
+}
+
 // Returns how many decibels a level is above `reference`. Silence is minus infinity.
 pub fn decibels(level: F64, reference: F64 = 1.0) -> F64 { 20.0 * (level / reference).log10() }

@@ -9,7 +9,8 @@ fn hum(amplitude: F64, samples: Size) -> List<F32> {
 }
 
 test "a new meter shows silence" {
-  expect Meter.new(mono).reading(0) == Reading { bar: 0.0, rms: 0.0 }
+  expect Meter.new(mono).reading(0)
+    == Reading { bar: 0.0, rms: 0.0, overloads: 0, is_latched: false }
 }
 
 test "the bar rises by its attack and falls by its release" {
@@ -55,6 +56,19 @@ test "a block may end partway through the channels" {
   expect [0, 1, 2].map(channel => meter.reading(channel).bar) == [4.0, 5.0, 3.0]
 }
 
+test "a run that spans blocks is one overload, latched until its own channel is cleared" {
+  var meter = Meter.new(Settings { ..mono, channels: 2, overload_level: 8.0, overload_run: 2 })
+  for _ in 0..5 { meter.feed([7.0, -9.0]) }
+  meter.feed(List.filled(20_000, F32(0.0)))
+  expect not meter.reading(0).is_latched
+
+  meter.clear_overloads(0)
+  expect meter.reading(1) is Reading { overloads: 1, is_latched: true, .. }
+
+  meter.clear_overloads(1)
+  expect meter.reading(1) is Reading { overloads: 0, is_latched: false, .. }
+}
+
 test "a setting that makes no sense is refused by name" {
   for sample_rate in [0.0, -1.0, F64.nan(), F64.infinity()] {
     expect Meter.new(Settings { sample_rate }) fails :sample_rate
@@ -64,6 +78,9 @@ test "a setting that makes no sense is refused by name" {
   expect Meter.new(Settings { ..mono, attack: -1us }) fails :attack
   expect Meter.new(Settings { ..mono, release: -1us }) fails :release
   expect Meter.new(Settings { ..mono, averaging: -1us }) fails :averaging
+  expect Meter.new(Settings { ..mono, overload_level: 0.0 }) fails :overload_level
+  expect Meter.new(Settings { ..mono, overload_level: F32.nan() }) fails :overload_level
+  expect Meter.new(Settings { ..mono, overload_run: 0 }) fails :overload_run
 }
 
 expect "{InvalidSetting.attack}" == "attack must be at least 0s"

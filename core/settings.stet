@@ -10,6 +10,10 @@ pub data Settings {
   release: Duration = 300ms,
   // The time constant of the average power.
   averaging: Duration = 300ms,
+  // A sample is overloaded if its magnitude is at least this, or if it's a NaN.
+  overload_level: F32 = 1.0,
+  // How many overloaded samples in a row it takes to make an overload.
+  overload_run: Int = 1,
 }
 
 // Names the setting that was refused.
@@ -19,6 +23,8 @@ pub table InvalidSetting | requirement: Str {
   attack                 | "at least 0s"
   release                | "at least 0s"
   averaging              | "at least 0s"
+  overload_level         | "above 0"
+  overload_run           | "at least 1"
 }
 
 InvalidSetting is Shown {
@@ -31,4 +37,6 @@ internal fn Settings.check(self) fails InvalidSetting {
   if @attack < 0s { fail :attack }
   if @release < 0s { fail :release }
   if @averaging < 0s { fail :averaging }
+  if @overload_level.is_nan() or @overload_level <= 0.0 { fail :overload_level }
+  if @overload_run < 1 { fail :overload_run }
 }

@@ -1,0 +1,72 @@
+// Counts runs of overloaded samples, and latches them until they're cleared.
+
+pub type Overloads {
+  level: F32,
+  // A run is counted when it reaches this many samples.
+  shortest_run: Int,
+  // The length of the current run, up to `shortest_run`.
+  run: Int = 0,
+  pub readonly count: Int = 0,
+  pub readonly is_latched: Bool = false,
+  pub readonly history: ProofOnly<History> = proof_only(History { samples: [], cleared_at: 0 }),
+} where 0 <= run <= shortest_run and shortest_run >= 1
+  claim 0 <= @history.cleared_at <= @history.samples.size
+  claim @run == min(run_length(@history.samples, @level), @shortest_run)
+  // A run passes through each length once, so this counts it once, however long it lasts.
+  claim @count == @history.runs_since_clear(@level).count(length => length == @shortest_run)
+  claim @is_latched == @history.runs_since_clear(@level).any(length => length >= @shortest_run)
+
+pub fn Overloads.new(level: F32, shortest_run: Int) -> Overloads {
+  require shortest_run >= 1
+
+  Overloads { level, shortest_run }
+}
+
+pub fn Overloads.add(edit self, sample: F32) {
+  claim identical(@history.samples, old @history.samples + [sample])
+
+  // No sample can undo an overload.
+  claim @count >= old @count and if old @is_latched { @is_latched }
+
+  @history = proof_only(History { ..@history, samples: @history.samples + [sample] })
+
+  // A NaN fails this test, and so is overloaded.
+  if sample.abs() < @level {
+    @run = 0
+    return
+  }
+
+  if @run == @shortest_run - 1 { @count += 1 }
+  if @run < @shortest_run { @run += 1 }
+  if @run == @shortest_run { @is_latched = true }
+}
+
+// This leaves `run` alone, so that a run which carries on isn't counted again.
+pub fn Overloads.clear(edit self) {
+  claim @count == 0 and not @is_latched
+
+  @count = 0
+  @is_latched = false
+  @history = proof_only(History { ..@history, cleared_at: @history.samples.size })
+}
+
+// Every sample so far, and how many of them came before the last clear.
+pub spec data History { samples: List<F32>, cleared_at: Int }
+
+// For each sample since the last clear, how many overloaded samples in a row end with it.
+spec fn History.runs_since_clear(self, level: F32) -> [Int] {
+  run_lengths(@samples, @cleared_at, level)
+}
+
+spec fn run_lengths(samples: [F32], from: Int, level: F32) -> [Int] {
+  if samples.size <= max(from, 0) { return [] }
+  run_lengths(samples[..samples.size - 1], from, level) + [run_length(samples, level)]
+}
+
+// How many overloaded samples in a row there are at the end.
+spec fn run_length(samples: [F32], level: F32) -> Int {
+  claim result >= 0
+
+  last = samples.last() else return 0
+  if -level < last < level { 0 } else { run_length(samples[..samples.size - 1], level) + 1 }
+}

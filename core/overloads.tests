@@ -1,0 +1,44 @@
+// In a script, # is an overloaded sample, a dot is a normal one and c is a clear. It returns the
+// count and the latch.
+fn play(script: Str, shortest_run: Int) -> (Int, Bool) {
+  var overloads = Overloads.new(1.0, shortest_run)
+  for step in script.bytes {
+    match step {
+      '#' => overloads.add(2.0)
+      'c' => overloads.clear()
+      else => overloads.add(0.5)
+    }
+  }
+
+  (overloads.count, overloads.is_latched)
+}
+
+test play {
+  "...", 1            => (0, false)
+  "#", 1              => (1, true)
+  "#####.......", 1   => (1, true)
+  "#.##.#", 1         => (3, true)
+  "##.##.", 3         => (0, false)
+  "###", 3            => (1, true)
+  "#######.##.###", 3 => (2, true)
+  "#.#c..", 1         => (0, false)
+  "#c.#", 1           => (1, true)
+  "##c##", 1          => (0, true)
+  "###c#", 3          => (0, true)
+  "##c#", 3           => (1, true)
+}
+
+fn is_overloaded(sample: F32) -> Bool {
+  var overloads = Overloads.new(5.0, 1)
+  overloads.add(sample)
+  overloads.is_latched
+}
+
+test is_overloaded {
+  4.999           => false
+  -4.999          => false
+  5.0             => true
+  -5.0            => true
+  F32.nan()       => true
+  -F32.infinity() => true
+}
