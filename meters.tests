@@ -10,7 +10,7 @@ fn hum(amplitude: F64, samples: Size) -> List<F32> {
 
 test "a new meter shows silence" {
   expect Meter.new(mono).reading(0)
-    == Reading { bar: 0.0, rms: 0.0, overloads: 0, is_latched: false }
+    == Reading { bar: 0.0, rms: 0.0, peak: 0.0, overloads: 0, is_latched: false }
 }
 
 test "the bar rises by its attack and falls by its release" {
@@ -56,6 +56,25 @@ test "a block may end partway through the channels" {
   expect [0, 1, 2].map(channel => meter.reading(channel).bar) == [4.0, 5.0, 3.0]
 }
 
+test "a click is held for the hold time, and then sinks by its own release" {
+  var meter = Meter.new(Settings { ..mono, peak_hold: 50ms, peak_release: 200ms })
+  meter.feed([-0.5])
+  meter.feed([0.0; 50])
+  expect meter.reading(0).peak == 0.5
+
+  meter.feed([0.0; 200])
+  expect meter.reading(0).peak.is_near(0.5 * 0.3679, 1e-4)
+}
+
+test "a hold time is rounded up to whole samples" {
+  var meter = Meter.new(Settings { sample_rate: 0.5, peak_hold: 2.5s, peak_release: 0s })
+  meter.feed([0.5, 0.0, 0.0])
+  expect meter.reading(0).peak == 0.5
+
+  meter.feed([0.0])
+  expect meter.reading(0).peak == 0.0
+}
+
 test "a run that spans blocks is one overload, latched until its own channel is cleared" {
   var meter = Meter.new(Settings { ..mono, channels: 2, overload_level: 8.0, overload_run: 2 })
   for _ in 0..5 { meter.feed([7.0, -9.0]) }
@@ -78,6 +97,9 @@ test "a setting that makes no sense is refused by name" {
   expect Meter.new(Settings { ..mono, attack: -1us }) fails :attack
   expect Meter.new(Settings { ..mono, release: -1us }) fails :release
   expect Meter.new(Settings { ..mono, averaging: -1us }) fails :averaging
+  expect Meter.new(Settings { ..mono, peak_hold: -1us }) fails :peak_hold
+  expect Meter.new(Settings { sample_rate: 1e18 }) fails :peak_hold
+  expect Meter.new(Settings { ..mono, peak_release: -1us }) fails :peak_release
   expect Meter.new(Settings { ..mono, overload_level: 0.0 }) fails :overload_level
   expect Meter.new(Settings { ..mono, overload_level: F32.nan() }) fails :overload_level
   expect Meter.new(Settings { ..mono, overload_run: 0 }) fails :overload_run

@@ -1,8 +1,9 @@
 // All that's measured of one channel. It takes a sample at a time and knows nothing of blocks,
 // which is why their sizes can't affect a reading.
 
-import ./follower { Follower }
+import ./follower { Follower, share_per_sample }
 import ./overloads { Overloads }
+import ./peak { Peak }
 import ./settings { InvalidSetting, Settings }
 
 // What one channel shows. Levels are in the samples' own unit, and are never negative.
@@ -11,20 +12,24 @@ pub data Reading {
   bar: F64,
   // The square root of the recent average power.
   rms: F64,
+  // The highest magnitude within the hold time, or an older peak that's still sinking toward it.
+  peak: F64,
   // How many runs of overloaded samples have been counted since the last clear.
   overloads: Int,
   // Whether there's been an overload since the last clear, even one that was counted before it.
   is_latched: Bool,
 }
 
-pub type Channel { bar: Follower, power: Follower, overloads: Overloads }
+pub type Channel { bar: Follower, power: Follower, peak: Peak, overloads: Overloads }
 
 pub fn Channel.new(settings: Settings) -> Channel fails InvalidSetting {
   settings.check()
   rate = settings.sample_rate
+  hold = settings.samples_in(settings.peak_hold) else fail :peak_hold
   Channel {
     bar: Follower.new(settings.attack, settings.release, rate),
     power: Follower.new(settings.averaging, settings.averaging, rate),
+    peak: Peak.new(hold, share_per_sample(settings.peak_release, rate)),
     overloads: Overloads.new(settings.overload_level, settings.overload_run),
   }
 }
@@ -34,6 +39,7 @@ pub fn Channel.add(edit self, sample: F32) {
   level = if sample.is_finite() { F64(sample.abs()) } else { 0.0 }
   @bar.add(level)
   @power.add(level * level)
+  @peak.add(sample)
   @overloads.add(sample)
 }
 
@@ -43,6 +49,7 @@ pub fn Channel.reading(self) -> Reading {
   Reading {
     bar: @bar.value,
     rms: @power.value.sqrt(),
+    peak: @peak.value(),
     overloads: @overloads.count,
     is_latched: @overloads.is_latched,
   }

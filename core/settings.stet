@@ -10,6 +10,9 @@ pub data Settings {
   release: Duration = 300ms,
   // The time constant of the average power.
   averaging: Duration = 300ms,
+  // How long a peak is held, and the time constant with which it then sinks.
+  peak_hold: Duration = 1.5s,
+  peak_release: Duration = 500ms,
   // A sample is overloaded if its magnitude is at least this, or if it's a NaN.
   overload_level: F32 = 1.0,
   // How many overloaded samples in a row it takes to make an overload.
@@ -23,6 +26,8 @@ pub table InvalidSetting | requirement: Str {
   attack                 | "at least 0s"
   release                | "at least 0s"
   averaging              | "at least 0s"
+  peak_hold              | "at least 0s, and at most 2^56 samples"
+  peak_release           | "at least 0s"
   overload_level         | "above 0"
   overload_run           | "at least 1"
 }
@@ -37,6 +42,15 @@ internal fn Settings.check(self) fails InvalidSetting {
   if @attack < 0s { fail :attack }
   if @release < 0s { fail :release }
   if @averaging < 0s { fail :averaging }
+  if @peak_hold < 0s { fail :peak_hold }
+  if @peak_release < 0s { fail :peak_release }
   if @overload_level.is_nan() or @overload_level <= 0.0 { fail :overload_level }
   if @overload_run < 1 { fail :overload_run }
+}
+
+// Returns how many samples it takes to cover `time`, or none if they're too many to count.
+internal fn Settings.samples_in(self, time: Duration) -> Size? {
+  // Whole microseconds are exact where seconds aren't, so this doesn't round up a whole number.
+  samples = F64(time.micros()) * @sample_rate / 1e6
+  Size.of(try samples.ceil().to_int())
 }

@@ -1,0 +1,97 @@
+// Holds each peak for a time, and then lets it sink.
+//
+// One value and a timer aren't enough, since a lower peak that arrives during a hold needs its own
+// full hold afterward. So time is cut into slots, and each remembers its highest sample. That takes
+// the same memory for any hold time, and the price is that a hold may run over by 1/32.
+
+import ./follower { approach }
+
+const slots_per_hold = 64
+
+pub type Peak {
+  // A sample is held until more than this many others have followed it.
+  pub readonly hold: Size,
+  // How many samples a slot covers.
+  span: Size,
+  // Each slot's highest magnitude, newest first.
+  slots: List<F64>,
+  // How many samples the newest slot has had.
+  filled: Size = 0,
+  // What's left of the peaks whose hold is over, and the share of it that each sample takes away.
+  sinking: F64 = 0.0,
+  fall: F64,
+  pub readonly samples: ProofOnly<List<F32>> = proof_only([]),
+} where span >= 1 and filled <= span and slots.size >= 1
+  claim (@slots.size - 1) * @span >= @hold
+  claim @filled >= 1 or @samples.size == 0
+  claim every slot in @slots { slot >= 0.0 }
+  claim every i, sample in @samples {
+    k = slot_of(@samples.size - 1 - i, @filled, @span)
+    if k < @slots.size { not @slots[k] < F64(sample.abs()) }
+  }
+
+pub fn Peak.new(hold: Size, fall: F64) -> Peak {
+  span = max(hold.ceil_div(slots_per_hold), 1)
+  Peak { hold, span, slots: List.filled(hold.ceil_div(span) + 1, 0.0), fall }
+}
+
+pub fn Peak.add(edit self, sample: F32) {
+  claim identical(@samples, old @samples + [sample])
+
+  if @filled == @span {
+    expired = start_slot(edit @slots)
+
+    // An infinity would never sink, so it's dropped.
+    if expired.is_finite() { @sinking = max(@sinking, expired) }
+    @filled = 0
+  }
+
+  magnitude = F64(sample.abs())
+  if magnitude > @slots[0] { @slots[0] = magnitude }  // Unlike `max`, this ignores a NaN.
+  @filled += 1
+  @sinking = approach(@sinking, 0.0, @fall)
+  @samples = proof_only(@samples + [sample])
+}
+
+// Puts an empty slot at the front, and returns the oldest, which it pushes out.
+fn start_slot(edit slots: [F64]) -> F64 {
+  require slots.size >= 1
+
+  claim slots[0] == 0.0 and every k in 1..slots.size { identical(slots[k], (old slots)[k - 1]) }
+
+  oldest = slots[slots.size - 1]
+  for k in reverse 1..slots.size { slots[k] = slots[k - 1] }
+  slots[0] = 0.0
+  oldest
+}
+
+pub fn Peak.value(self) -> F64 {
+  claim covers_recent(result, @samples, @hold)
+
+  held = @slots.max() else never
+  prove every slot in @slots { held >= slot }
+  prove every i in max(@samples.size - 1 - @hold, 0)..@samples.size {
+    0 <= slot_of(@samples.size - 1 - i, @filled, @span) < @slots.size
+  }
+
+  prove every i in max(@samples.size - 1 - @hold, 0)..@samples.size {
+    not held < F64(@samples[i].abs())
+  }
+
+  prove covers_recent(held, @samples, @hold)
+  if @sinking > held { @sinking } else { held }
+}
+
+// Whether `peak` is at least the magnitude of the last sample and of the `hold` before it.
+pub spec fn covers_recent(peak: F64, samples: [F32], hold: Int) -> Bool {
+  every i, sample in samples {
+    if samples.size - 1 - i <= hold and not sample.is_nan() { peak >= F64(sample.abs()) }
+  }
+}
+
+// The slot for a sample that `age` others have followed.
+spec fn slot_of(age: Int, filled: Size, span: Size) -> Int {
+  require span >= 1
+
+  (age + span - filled) / span
+}
