@@ -1,0 +1,68 @@
+// Averages any number of powers in a fixed space, leaving out those far below the rest.
+//
+// Which ones to leave out depends on powers that haven't arrived yet, so they're sorted into bins
+// and judged when the average is read. The bins hang down from the highest power so far, so that
+// samples can be in any unit.
+
+const bin_count = 256
+const bin_width_db = 0.5
+
+// A level in bin widths above a power of 1. The range has room for any positive F64.
+type Step = Int where -10_000 <= it <= 10_000
+
+// A bin keeps its powers' total, so its width affects only which ones are left out.
+type Bin { count: Int = 0, total: F64 = 0.0 }
+
+fn Bin.merge(edit self, other: Bin) {
+  @count = @count.checked_add(other.count) else panic("more than 2^63 powers were added")
+  @total += other.total
+}
+
+fn Bin.mean(self) -> F64? {
+  if @count == 0 { none } else { @total / F64(@count) }
+}
+
+pub type Histogram {
+  // The step of the first bin.
+  top: Step = -10_000,
+  // Loudest first. The last bin also takes everything below it.
+  bins: [Bin; bin_count] = [Bin {}; bin_count],
+}
+
+// Adds a power, which has to be finite and above 0.
+pub fn Histogram.add(edit self, power: F64) {
+  step = step_of(power) else panic("a power must be finite and above 0")
+  if step > @top { @raise_top(step) }
+  @bins[min(@top - step, bin_count - 1)].merge(Bin { count: 1, total: power })
+}
+
+fn step_of(power: F64) -> Step? {
+  Step.of(try (10.0 * power.log10() / bin_width_db).floor().to_int())
+}
+
+fn Histogram.raise_top(edit self, top: Step) {
+  require top > @top
+
+  claim @top == top
+
+  var moved = [Bin {}; bin_count]
+  for i, bin in @bins { moved[min(i + top - @top, bin_count - 1)].merge(bin) }
+  @bins = moved
+  @top = top
+}
+
+// Returns the mean of the powers that are at least `gate` times the mean of them all, or none if
+// there are no powers. The powers in one bin are kept or left out together, by their mean.
+pub fn Histogram.gated_mean(self, gate: F64) -> F64? {
+  var all = Bin {}
+  for bin in @bins { all.merge(bin) }
+  threshold = gate * (try all.mean())
+
+  // The loudest bin isn't judged, since rounding could put even that one under a gate of 1.
+  var kept = @bins[0]
+  for bin in @bins[1..] {
+    if bin.mean() is some(mean) and mean >= threshold { kept.merge(bin) }
+  }
+
+  kept.mean()
+}

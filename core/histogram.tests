@@ -1,0 +1,43 @@
+fn gated(powers: [F64], gate: F64) -> F64? {
+  var histogram = Histogram {}
+  for power in powers { histogram.add(power) }
+  histogram.gated_mean(gate)
+}
+
+expect gated([], 0.1) is none
+expect gated([3.0, 5.0], 0.1) == 4.0
+expect gated([0.1, 0.1, 0.1], 1.0) is some(mean) and mean.is_near(0.1, 1e-15)
+
+test "a quiet power is left out, whether it comes before or after the loud ones" {
+  expect gated([3.0, 5.0, 0.01], 0.1) == 4.0
+  expect gated([0.01, 3.0, 5.0], 0.1) == 4.0
+}
+
+test "powers below the last bin are still counted" {
+  expect gated([1e-300, 1e-200, 3.0], 0.0) == 1.0
+  expect gated([3.0, 1e-200, 1e-300], 0.0) == 1.0
+}
+
+expect gated([5e-324, 1e308], 0.1) == 1e308
+
+fn mean_from(powers: [F64], lowest: F64) -> F64 {
+  kept = powers.filter(power => power >= lowest)
+  kept.sum() / F64(kept.size)
+}
+
+test "only a power within 0.5 dB of the gate is misjudged, in any unit" (
+  levels: List<u8>,
+  unit: i8,
+) {
+  if levels.is_empty() { return }
+
+  // The narrow spread puts several powers in a bin, and the wide one outruns the bins.
+  spread_db = each(30.0, 300.0)
+  powers = levels.map(level => F64(10.0).pow(F64(unit) + F64(level) / 255.0 * spread_db / 10.0))
+  threshold = 0.1 * mean_from(powers, 0.0)
+  half_db = 1.12202
+
+  mean = gated(powers, 0.1) else panic("there are powers")
+  expect mean >= mean_from(powers, threshold / half_db) * (1.0 - 1e-12)
+  expect mean <= mean_from(powers, threshold * half_db) * (1.0 + 1e-12)
+}
