@@ -10,7 +10,7 @@ fn hum(amplitude: F64, samples: Size) -> List<F32> {
 
 test "a new meter shows silence" {
   expect Meter.new(mono).reading(0)
-    == Reading { bar: 0.0, rms: 0.0, peak: 0.0, overloads: 0, is_latched: false }
+    == Reading { bar: 0.0, rms: 0.0, peak: 0.0, long_term: none, overloads: 0, is_latched: false }
 }
 
 test "the bar rises by its attack and falls by its release" {
@@ -75,6 +75,43 @@ test "a hold time is rounded up to whole samples" {
   expect meter.reading(0).peak == 0.0
 }
 
+// The long-term level after each part's level has lasted for its number of samples.
+fn long_term(settings: Settings, parts: [(F32, Size)]) -> F64? {
+  var meter = Meter.new(settings)
+  for (level, samples) in parts { meter.feed(List.filled(samples, level)) }
+  meter.reading(0).long_term
+}
+
+test "there's no long-term level until a stretch with some signal has finished" {
+  expect long_term(mono, [(0.5, 399)]) is none
+  expect long_term(mono, [(0.5, 400)]) == 0.5
+  expect long_term(mono, [(0.0, 4000)]) is none
+}
+
+test "the long-term level averages power" {
+  expect long_term(Settings { ..mono, gate_db: F64.infinity() }, [(1.0, 400), (-7.0, 400)]) == 5.0
+}
+
+test "pauses don't drag the long-term level down" {
+  expect long_term(mono, [(0.01, 4000), (0.5, 800), (0.01, 4000), (-0.5, 400)]) == 0.5
+}
+
+test "a long silence doesn't let quiet stretches back in" {
+  expect long_term(mono, [(0.5, 400), (0.1, 400), (0.0, 40_000)]) == 0.5
+}
+
+test "the gate is measured from the mean power" {
+  // The powers are 1 and 49, so the first is 13.98 dB below their mean.
+  expect long_term(Settings { ..mono, gate_db: 13.9 }, [(1.0, 400), (7.0, 400)]) == 7.0
+  expect long_term(Settings { ..mono, gate_db: 14.1 }, [(1.0, 400), (7.0, 400)]) == 5.0
+}
+
+test "a noise floor leaves out idling, even when that's nearly all there is" {
+  mostly_idle: List<(F32, Size)> = [(2.0, 400), (0.25, 40_000)]
+  expect long_term(mono, mostly_idle) is some(level) and level < 0.4
+  expect long_term(Settings { ..mono, noise_floor: 0.25 }, mostly_idle) == 2.0
+}
+
 test "a run that spans blocks is one overload, latched until its own channel is cleared" {
   var meter = Meter.new(Settings { ..mono, channels: 2, overload_level: 8.0, overload_run: 2 })
   for _ in 0..5 { meter.feed([7.0, -9.0]) }
@@ -103,6 +140,12 @@ test "a setting that makes no sense is refused by name" {
   expect Meter.new(Settings { ..mono, overload_level: 0.0 }) fails :overload_level
   expect Meter.new(Settings { ..mono, overload_level: F32.nan() }) fails :overload_level
   expect Meter.new(Settings { ..mono, overload_run: 0 }) fails :overload_run
+  expect Meter.new(Settings { ..mono, stretch: 0s }) fails :stretch
+  expect Meter.new(Settings { ..mono, stretch: -1us }) fails :stretch
+  expect Meter.new(Settings { ..mono, noise_floor: -1.0 }) fails :noise_floor
+  expect Meter.new(Settings { ..mono, noise_floor: F64.nan() }) fails :noise_floor
+  expect Meter.new(Settings { ..mono, gate_db: -10.0 }) fails :gate_db
+  expect Meter.new(Settings { ..mono, gate_db: F64.nan() }) fails :gate_db
 }
 
 expect "{InvalidSetting.attack}" == "attack must be at least 0s"

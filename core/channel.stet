@@ -2,6 +2,7 @@
 // which is why their sizes can't affect a reading.
 
 import ./follower { Follower, share_per_sample }
+import ./long_term { LongTerm }
 import ./overloads { Overloads }
 import ./peak { Peak }
 import ./settings { InvalidSetting, Settings }
@@ -14,22 +15,35 @@ pub data Reading {
   rms: F64,
   // The highest magnitude within the hold time, or an older peak that's still sinking toward it.
   peak: F64,
+  // The rms of all the finished stretches, apart from quiet ones. It's none until there's one above
+  // the noise floor.
+  long_term: F64?,
   // How many runs of overloaded samples have been counted since the last clear.
   overloads: Int,
   // Whether there's been an overload since the last clear, even one that was counted before it.
   is_latched: Bool,
 }
 
-pub type Channel { bar: Follower, power: Follower, peak: Peak, overloads: Overloads }
+pub type Channel {
+  bar: Follower,
+  power: Follower,
+  peak: Peak,
+  long_term: LongTerm,
+  overloads: Overloads,
+}
 
 pub fn Channel.new(settings: Settings) -> Channel fails InvalidSetting {
   settings.check()
   rate = settings.sample_rate
   hold = settings.samples_in(settings.peak_hold) else fail :peak_hold
+  stretch = settings.samples_in(settings.stretch) else fail :stretch
+  if stretch == 0 { fail :stretch }
+
   Channel {
     bar: Follower.new(settings.attack, settings.release, rate),
     power: Follower.new(settings.averaging, settings.averaging, rate),
     peak: Peak.new(hold, share_per_sample(settings.peak_release, rate)),
+    long_term: LongTerm.new(stretch, settings.noise_floor, settings.gate_db),
     overloads: Overloads.new(settings.overload_level, settings.overload_run),
   }
 }
@@ -39,6 +53,7 @@ pub fn Channel.add(edit self, sample: F32) {
   level = if sample.is_finite() { F64(sample.abs()) } else { 0.0 }
   @bar.add(level)
   @power.add(level * level)
+  @long_term.add(level * level)
   @peak.add(sample)
   @overloads.add(sample)
 }
@@ -50,6 +65,7 @@ pub fn Channel.reading(self) -> Reading {
     bar: @bar.value,
     rms: @power.value.sqrt(),
     peak: @peak.value(),
+    long_term: @long_term.power().map(power => power.sqrt()),
     overloads: @overloads.count,
     is_latched: @overloads.is_latched,
   }

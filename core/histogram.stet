@@ -10,16 +10,17 @@ const bin_width_db = 0.5
 // A level in bin widths above a power of 1. The range has room for any positive F64.
 type Step = Int where -10_000 <= it <= 10_000
 
-// A bin keeps its powers' total, so its width affects only which ones are left out.
-type Bin { count: Int = 0, total: F64 = 0.0 }
+// A bin keeps its powers' total, so its width affects only which ones are left out. Its count is
+// only ever a divisor, and is exact up to 2^53.
+type Bin { count: F64 = 0.0, total: F64 = 0.0 }
 
 fn Bin.merge(edit self, other: Bin) {
-  @count = @count.checked_add(other.count) else panic("more than 2^63 powers were added")
+  @count += other.count
   @total += other.total
 }
 
 fn Bin.mean(self) -> F64? {
-  if @count == 0 { none } else { @total / F64(@count) }
+  if @count == 0.0 { none } else { @total / @count }
 }
 
 pub type Histogram {
@@ -29,11 +30,13 @@ pub type Histogram {
   bins: [Bin; bin_count] = [Bin {}; bin_count],
 }
 
+pub fn Histogram.new() -> Histogram { Histogram {} }
+
 // Adds a power, which has to be finite and above 0.
 pub fn Histogram.add(edit self, power: F64) {
   step = step_of(power) else panic("a power must be finite and above 0")
   if step > @top { @raise_top(step) }
-  @bins[min(@top - step, bin_count - 1)].merge(Bin { count: 1, total: power })
+  @bins[min(@top - step, bin_count - 1)].merge(Bin { count: 1.0, total: power })
 }
 
 fn step_of(power: F64) -> Step? {

@@ -17,6 +17,12 @@ pub data Settings {
   overload_level: F32 = 1.0,
   // How many overloaded samples in a row it takes to make an overload.
   overload_run: Int = 1,
+  // The long-term level keeps or leaves out stretches of this length.
+  stretch: Duration = 400ms,
+  // It leaves out a stretch whose rms is no more than this.
+  noise_floor: F64 = 0.0,
+  // Of the others, it leaves out those that are more than this far below their mean power.
+  gate_db: F64 = 10.0,
 }
 
 // Names the setting that was refused.
@@ -30,26 +36,33 @@ pub table InvalidSetting | requirement: Str {
   peak_release           | "at least 0s"
   overload_level         | "above 0"
   overload_run           | "at least 1"
+  stretch                | "above 0s, and at most 2^56 samples"
+  noise_floor            | "finite and at least 0"
+  gate_db                | "at least 0"
 }
 
 InvalidSetting is Shown {
   fn text(self) -> Text { "{@name} must be {@requirement}" }
 }
 
+// Checks all but `peak_hold` and `stretch`, which are checked as they're turned into samples.
 internal fn Settings.check(self) fails InvalidSetting {
   if not (@sample_rate.is_finite() and @sample_rate > 0.0) { fail :sample_rate }
   if @channels < 1 { fail :channels }
   if @attack < 0s { fail :attack }
   if @release < 0s { fail :release }
   if @averaging < 0s { fail :averaging }
-  if @peak_hold < 0s { fail :peak_hold }
   if @peak_release < 0s { fail :peak_release }
   if @overload_level.is_nan() or @overload_level <= 0.0 { fail :overload_level }
   if @overload_run < 1 { fail :overload_run }
+  if not (@noise_floor.is_finite() and @noise_floor >= 0.0) { fail :noise_floor }
+  if @gate_db.is_nan() or @gate_db < 0.0 { fail :gate_db }
 }
 
-// Returns how many samples it takes to cover `time`, or none if they're too many to count.
+// Returns how many samples it takes to cover `time`, or none if it's negative or too long.
 internal fn Settings.samples_in(self, time: Duration) -> Size? {
+  if time < 0s { return none }
+
   // Whole microseconds are exact where seconds aren't, so this doesn't round up a whole number.
   samples = F64(time.micros()) * @sample_rate / 1e6
   Size.of(try samples.ceil().to_int())

@@ -1,0 +1,44 @@
+// The average power of everything so far, apart from silent and quiet stretches.
+
+import ./histogram { Histogram }
+
+pub type LongTerm {
+  // How many samples make a stretch.
+  stretch: Size,
+  // A stretch with no more power than this is silent.
+  silent_power: F64,
+  // A stretch with less than this share of the mean power is quiet.
+  gate: F64,
+  // How many samples the unfinished stretch has had, and the total of their powers.
+  filled: Size = 0,
+  total: F64 = 0.0,
+  finished: Histogram = Histogram.new(),
+} where filled < stretch
+
+pub fn LongTerm.new(stretch: Size, noise_floor: F64, gate_db: F64) -> LongTerm {
+  require stretch >= 1
+
+  LongTerm {
+    stretch,
+    silent_power: noise_floor * noise_floor,
+    gate: F64(10.0).pow(-gate_db / 10.0),
+  }
+}
+
+// Adds one sample's power.
+pub fn LongTerm.add(edit self, power: F64) {
+  @total += power
+  if @filled + 1 < @stretch {
+    @filled += 1
+    return
+  }
+
+  // Silence stays out of the histogram, where it would lower the gate for everything else.
+  mean = @total / F64(@stretch)
+  if mean > @silent_power { @finished.add(mean) }
+  @filled = 0
+  @total = 0.0
+}
+
+// Returns none until a stretch that isn't silent has finished.
+pub fn LongTerm.power(self) -> F64? { @finished.gated_mean(@gate) }
