@@ -1,0 +1,145 @@
+// The rules in NOTES.md, tried from outside the package on generated signals and settings.
+
+import meters { Meter, Settings }
+import random { Rng }
+
+// One sample lasts a millisecond, and each time is short enough to pass often in a test.
+fn any_settings(edit rng: Rng) -> Settings {
+  Settings {
+    sample_rate: 1000.0,
+    channels: 1 + rng.below(3),
+    attack: rng.below(5) * 1ms,
+    release: rng.below(50) * 1ms,
+    averaging: rng.below(50) * 1ms,
+    peak_hold: rng.below(150) * 1ms,
+    peak_release: rng.below(5) * 1ms,
+    overload_run: 1 + rng.below(3),
+    stretch: (1 + rng.below(20)) * 1ms,
+  }
+}
+
+// Noise whose loudness jumps about, with a few samples from a broken sensor.
+fn any_signal(edit rng: Rng, size: Size) -> List<F32> {
+  glitches = [F32.nan(), F32.infinity(), F32.max_value(), F32.from_bits(1), -1.0, -0.0]
+  var samples = List<F32>(), gain = 1.0
+  for _ in 0..size {
+    if rng.below(30) == 0 { gain = [0.0, 0.01, 1.0, 3.0][rng.below(4)] }
+    noise = F32(gain * (2.0 * rng.float() - 1.0))
+    samples.push(if rng.below(150) == 0 { glitches[rng.below(glitches.size)] } else { noise })
+  }
+
+  samples
+}
+
+// Divides samples into blocks, some of them tiny or empty.
+fn any_blocks(edit rng: Rng, samples: [F32]) -> List<List<F32>> {
+  var blocks = List<List<F32>>(), at = 0
+  while at < samples.size {
+    longest = if rng.below(2) == 0 { 3 } else { 200 }
+    end = min(at + rng.below(longest), samples.size)
+    blocks.push(copy samples[at..end])
+    at = end
+  }
+
+  blocks
+}
+
+test "readings don't depend on the blocks" (seed: u32) {
+  var rng = random.new(seed)
+  settings = any_settings(edit rng)
+  samples = any_signal(edit rng, 700)
+
+  var whole = Meter.new(settings), divided = Meter.new(settings)
+  whole.feed(samples)
+  for block in any_blocks(edit rng, samples) { divided.feed(block) }
+  for channel in 0..settings.channels { expect divided.reading(channel) == whole.reading(channel) }
+}
+
+test "a channel reads as it would alone, whether it's interleaved or fed by itself" (seed: u32) {
+  var rng = random.new(seed)
+  settings = any_settings(edit rng)
+  signals = List.filled_by(settings.channels, _ => any_signal(edit rng, 300))
+
+  var interleaved = Meter.new(settings), separate = Meter.new(settings)
+  for i in 0..300 { interleaved.feed(signals.map(signal => signal[i])) }
+  for channel, signal in signals {
+    for block in any_blocks(edit rng, signal) { separate.feed_channel(channel, block) }
+  }
+
+  for channel, signal in signals {
+    var alone = Meter.new(Settings { ..settings, channels: 1 })
+    alone.feed(signal)
+    expect interleaved.reading(channel) == alone.reading(0)
+    expect separate.reading(channel) == alone.reading(0)
+  }
+}
+
+test "a peak is never below a sample within its hold time" (seed: u32) {
+  var rng = random.new(seed)
+  settings = any_settings(edit rng)
+  samples = any_signal(edit rng, 400)
+
+  var meter = Meter.new(settings)
+  for now, sample in samples {
+    meter.feed_channel(0, [sample])
+    peak = meter.reading(0).peak
+    recent = samples[..now + 1].last_items(settings.peak_hold.ms() + 1)
+    expect recent.all(held => held.is_nan() or peak >= F64(held).abs())
+  }
+}
+
+test "each run is counted once and stays latched, wherever the clears fall" (seed: u32) {
+  var rng = random.new(seed)
+  settings = any_settings(edit rng)
+  samples = any_signal(edit rng, 700)
+
+  var meter = Meter.new(settings), cleared = 0
+  for block in any_blocks(edit rng, samples) {
+    was_latched = meter.reading(0).is_latched
+    meter.feed_channel(0, block)
+    reading = meter.reading(0)
+    if was_latched or reading.overloads > 0 { expect reading.is_latched }
+    if rng.below(3) == 0 {
+      cleared += reading.overloads
+      meter.clear_overloads(0)
+    }
+  }
+
+  runs = samples.split_where(sample => -1.0 < sample < 1.0)
+  expect cleared + meter.reading(0).overloads
+    == runs.count(run => run.size >= settings.overload_run)
+}
+
+test "no sample can jam a reading" (samples: List<F32>) {
+  var meter = Meter.new(Settings { sample_rate: 2.0 })
+  meter.feed(samples)
+  meter.feed([F32.max_value(), F32.infinity(), F32.nan()])
+  meter.feed([0.5; 200])
+
+  reading = meter.reading(0)
+  expect reading.bar.is_near(0.5, 1e-9) and reading.rms.is_near(0.5, 1e-9) and reading.peak == 0.5
+  expect reading.long_term is some(level) and level.is_finite()
+}
+
+test "extreme settings are either refused or give finite readings" {
+  time = each(0s, 1us, Duration.from_seconds(Int.max_value()))
+  settings = Settings {
+    sample_rate: each(5e-324, 1e-3, 1e12, 1e308),
+    attack: time,
+    release: time,
+    averaging: time,
+    peak_release: time,
+    peak_hold: each(0s, 24h),
+    stretch: each(1us, 1h),
+  }
+
+  var meter = Meter.new(settings) catch refused {
+    expect refused is :peak_hold | :stretch
+    return
+  }
+
+  meter.feed([F32.max_value(), F32.from_bits(1), 0.0])
+  reading = meter.reading(0)
+  levels = [reading.bar, reading.rms, reading.peak, reading.long_term else 0.0]
+  expect levels.all(level => level.is_finite() and level >= 0.0)
+}
