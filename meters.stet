@@ -4,6 +4,8 @@ pub module
 
 must only panic explicitly
 
+part laws
+
 import ./core/channel as channels { Channel }
 import ./core/settings as options
 
@@ -31,13 +33,14 @@ pub fn Meter.channel_count(self) -> Size { @channels.size }
 // channels, and the next one carries on from there.
 pub fn Meter.feed(edit self, block: [F32]) {
   claim never allocates
+  claim was_dealt(old self, block, self)
 
-  for sample in block { @add(sample) }
-}
+  for at, sample in block {
+    invariant was_dealt(old self, block[..at], self)
 
-fn Meter.add(edit self, sample: F32) {
-  @channels[@turn].add(sample)
-  @turn = if @turn + 1 == @channels.size { 0 } else { @turn + 1 }
+    @channels[@turn].add(sample)
+    @turn = if @turn + 1 == @channels.size { 0 } else { @turn + 1 }
+  }
 }
 
 // Takes samples that all belong to one channel. It doesn't change whose turn it is in `feed`.
@@ -45,9 +48,10 @@ pub fn Meter.feed_channel(edit self, channel: Int, block: [F32]) {
   require 0 <= channel < @channel_count()
 
   claim never allocates
+  claim identical((old @channels)[channel].after(block), some(@channels[channel]))
+  claim only_changed(channel, old self, self)
 
-  edit target = @channels[channel]
-  for sample in block { target.add(sample) }
+  @channels[channel].feed(block)
 }
 
 // Returns what a channel shows after the samples so far. Reading it changes nothing.
@@ -66,9 +70,40 @@ pub fn Meter.clear_overloads(edit self, channel: Int) {
 
   claim never allocates
   claim @reading(channel).overloads == 0 and not @reading(channel).is_latched
+  claim only_changed(channel, old self, self)
 
   @channels[channel].clear_overloads()
 }
 
 // Returns how many decibels a level is above `reference`. Silence is minus infinity.
 pub fn decibels(level: F64, reference: F64 = 1.0) -> F64 { 20.0 * (level / reference).log10() }
+
+// The claims above are written in terms of these definitions.
+
+// Whether each channel has had its own samples from an interleaved block, in order, and no others.
+spec fn was_dealt(before: Meter, block: [F32], after: Meter) -> Bool {
+  count = before.channels.size
+  after.channels.size == count
+    and after.turn == (before.turn + block.size) % count
+    and every channel in 0..count {
+      own = samples_of(channel, block, before.turn, count)
+      identical(before.channels[channel].after(own), some(after.channels[channel]))
+    }
+}
+
+// One channel's samples, from a block that interleaves `count` channels and starts with `first`.
+spec fn samples_of(channel: Int, block: [F32], first: Int, count: Int) -> [F32] {
+  require count >= 1
+
+  last = block.last() else return []
+  earlier = samples_of(channel, block[..block.size - 1], first, count)
+  if (first + block.size - 1) % count == channel { earlier + [last] } else { earlier }
+}
+
+spec fn only_changed(channel: Int, before: Meter, after: Meter) -> Bool {
+  after.turn == before.turn
+    and after.channels.size == before.channels.size
+    and every other in 0..before.channels.size {
+      other == channel or identical(after.channels[other], before.channels[other])
+    }
+}

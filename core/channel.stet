@@ -1,5 +1,5 @@
-// All that's measured of one channel. It takes a sample at a time and knows nothing of blocks,
-// which is why their sizes can't affect a reading.
+// All that's measured of one channel. It takes a sample at a time and keeps nothing per block,
+// which is why a block's size can't affect a reading.
 
 import ./follower { Follower, share_per_sample }
 import ./long_term { LongTerm }
@@ -58,6 +58,16 @@ pub fn Channel.add(edit self, sample: F32) {
   @overloads.add(sample)
 }
 
+pub fn Channel.feed(edit self, block: [F32]) {
+  claim identical((old self).after(block), some(self))
+
+  for at, sample in block {
+    invariant identical((old self).after(block[..at]), some(self))
+
+    @add(sample)
+  }
+}
+
 pub fn Channel.clear_overloads(edit self) { @overloads.clear() }
 
 pub fn Channel.reading(self) -> Reading {
@@ -69,4 +79,16 @@ pub fn Channel.reading(self) -> Reading {
     overloads: @overloads.count,
     is_latched: @overloads.is_latched,
   }
+}
+
+// What the channel becomes if it's given these samples one at a time.
+pub spec fn Channel.after(self, samples: [F32]) -> Channel? {
+  last = samples.last() else return self
+  with_sample(try @after(samples[..samples.size - 1]), last)
+}
+
+// Lets a claim call `add`. To a proof, the result is none if that doesn't return.
+fn with_sample(take channel: Channel, sample: F32) -> Channel? {
+  channel.add(sample)
+  channel
 }

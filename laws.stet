@@ -1,0 +1,96 @@
+// Laws that compare several calls. Nothing here is compiled.
+
+part of meters
+
+// Cutting a block in two, anywhere, leaves the meter exactly the same. Any other way of dividing it
+// is a series of such cuts.
+pub proof fn feed_ignores_cuts(meter: Meter, samples: [F32], cut: Size) {
+  require cut <= samples.size
+
+  claim if fed(meter, samples) returns whole
+      and fed(meter, samples[..cut]) returns halfway
+      and fed(halfway, samples[cut..]) returns divided {
+    identical(divided, whole)
+  }
+
+  if fed(meter, samples) returns whole
+      and fed(meter, samples[..cut]) returns halfway
+      and fed(halfway, samples[cut..]) returns divided {
+    dealing_resumes(meter, samples, cut, halfway, divided, whole)
+  }
+}
+
+// The same, for a block of one channel's samples.
+pub proof fn feed_channel_ignores_cuts(meter: Meter, channel: Size, samples: [F32], cut: Size) {
+  require channel < meter.channel_count(), cut <= samples.size
+
+  claim if fed_channel(meter, channel, samples) returns whole
+      and fed_channel(meter, channel, samples[..cut]) returns halfway
+      and fed_channel(halfway, channel, samples[cut..]) returns divided {
+    identical(divided, whole)
+  }
+
+  channel_resumes(meter.channels[channel], samples[..cut], samples[cut..])
+}
+
+fn fed(take meter: Meter, block: [F32]) -> Meter {
+  meter.feed(block)
+  meter
+}
+
+fn fed_channel(take meter: Meter, channel: Size, block: [F32]) -> Meter {
+  require channel < meter.channel_count()
+
+  meter.feed_channel(channel, block)
+  meter
+}
+
+proof fn dealing_resumes(
+  meter: Meter,
+  samples: [F32],
+  cut: Size,
+  halfway: Meter,
+  divided: Meter,
+  whole: Meter,
+) {
+  require cut <= samples.size
+  require was_dealt(meter, samples, whole)
+  require was_dealt(meter, samples[..cut], halfway), was_dealt(halfway, samples[cut..], divided)
+
+  claim identical(divided, whole)
+
+  count = meter.channels.size
+  prove divided.turn == whole.turn
+  prove every channel in 0..count {
+    identical(divided.channels[channel], whole.channels[channel])
+  } by {
+    samples_resume(channel, samples, cut, meter.turn, count)
+    channel_resumes(
+      meter.channels[channel],
+      samples_of(channel, samples[..cut], meter.turn, count),
+      samples_of(channel, samples[cut..], halfway.turn, count),
+    )
+  }
+}
+
+proof fn samples_resume(channel: Int, block: [F32], cut: Size, first: Size, count: Size) {
+  require cut <= block.size, count >= 1
+
+  claim identical(
+    samples_of(channel, block, first, count),
+    samples_of(channel, block[..cut], first, count)
+      + samples_of(channel, block[cut..], (first + cut) % count, count),
+  )
+
+  if cut < block.size {
+    samples_resume(channel, block[..block.size - 1], cut, first, count)
+  }
+}
+
+proof fn channel_resumes(channel: Channel, earlier: [F32], later: [F32]) {
+  claim if channel.after(earlier) is some(halfway) {
+    identical(halfway.after(later), channel.after(earlier + later))
+  }
+
+  if later.size > 0 { channel_resumes(channel, earlier, later[..later.size - 1]) }
+}
