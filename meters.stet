@@ -22,6 +22,9 @@ pub type Meter {
 
 pub fn Meter.new(settings: Settings) -> Meter fails InvalidSetting {
   claim if succeeds { result.channel_count() == settings.channels }
+  claim if succeeds {
+    every channel in result.channels { channel.is_new_from(settings) }
+  }
 
   silent = Channel.new(settings)
   Meter { channels: List.filled(settings.channels, silent) }
@@ -59,6 +62,7 @@ pub fn Meter.reading(self, channel: Int) -> Reading {
   require 0 <= channel < @channel_count()
 
   claim never allocates
+  claim @channels[channel].is_shown_by(result)
 
   @channels[channel].reading()
 }
@@ -70,6 +74,7 @@ pub fn Meter.clear_overloads(edit self, channel: Int) {
 
   claim never allocates
   claim @reading(channel).overloads == 0 and not @reading(channel).is_latched
+  claim @channels[channel].is_cleared_from((old @channels)[channel])
   claim only_changed(channel, old self, self)
 
   @channels[channel].clear_overloads()

@@ -3,8 +3,8 @@
 
 import ./follower { Follower, share_per_sample }
 import ./long_term { LongTerm }
-import ./overloads { Overloads }
-import ./peak { Peak }
+import ./overloads { Overloads, matches_history }
+import ./peak { Peak, covers_recent }
 import ./settings { InvalidSetting, Settings }
 
 // What one channel shows. Levels are in the samples' own unit, and are never negative.
@@ -31,8 +31,11 @@ pub type Channel {
   long_term: LongTerm,
   overloads: Overloads,
 }
+  claim identical(@overloads.history.samples, @peak.samples)
 
 pub fn Channel.new(settings: Settings) -> Channel fails InvalidSetting {
+  claim if succeeds { result.is_new_from(settings) }
+
   settings.check()
   rate = settings.sample_rate
   hold = settings.samples_in(settings.peak_hold) else fail :peak_hold
@@ -68,7 +71,11 @@ pub fn Channel.feed(edit self, block: [F32]) {
   }
 }
 
-pub fn Channel.clear_overloads(edit self) { @overloads.clear() }
+pub fn Channel.clear_overloads(edit self) {
+  claim @is_cleared_from(old self)
+
+  @overloads.clear()
+}
 
 pub fn Channel.reading(self) -> Reading {
   Reading {
@@ -81,8 +88,56 @@ pub fn Channel.reading(self) -> Reading {
   }
 }
 
+// The claims here and in meters.stet are written in terms of these definitions.
+
+// Every sample that the channel has been given.
+spec fn Channel.received(self) -> [F32] { @peak.samples }
+
+// Whether a reading's peak covers all that's within the hold time, and its overloads are exact.
+pub spec fn Channel.is_shown_by(self, reading: Reading) -> Bool {
+  covers_recent(reading.peak, @received(), @peak.hold)
+    and matches_history(
+      reading.overloads, reading.is_latched, @overloads.history, @overloads.level,
+      @overloads.shortest_run,
+    )
+}
+
+pub spec fn Channel.is_new_from(self, settings: Settings) -> Bool {
+  @received().size == 0
+    and settings.samples_in(settings.peak_hold) == @peak.hold
+    and @overloads.level == settings.overload_level
+    and @overloads.shortest_run == settings.overload_run
+}
+
+// Whether this is `before` with its overloads cleared, and nothing else changed.
+pub spec fn Channel.is_cleared_from(self, before: Channel) -> Bool {
+  @overloads.history.cleared_at == before.received().size
+    and @has_rules_of(before)
+    and identical(
+      (@bar, @power, @peak, @long_term),
+      (before.bar, before.power, before.peak, before.long_term),
+    )
+}
+
+spec fn Channel.has_rules_of(self, other: Channel) -> Bool {
+  @peak.hold == other.peak.hold
+    and identical(@overloads.level, other.overloads.level)
+    and @overloads.shortest_run == other.overloads.shortest_run
+}
+
 // What the channel becomes if it's given these samples one at a time.
 pub spec fn Channel.after(self, samples: [F32]) -> Channel? {
+  claim if result is some(next) {
+    identical(next.received(), @received() + samples) and next.has_rules_of(self)
+  }
+
+  // No samples can undo an overload.
+  claim if result is some(next) {
+    next.overloads.history.cleared_at == @overloads.history.cleared_at
+      and next.overloads.count >= @overloads.count
+      and (next.overloads.is_latched or not @overloads.is_latched)
+  }
+
   last = samples.last() else return self
   with_sample(try @after(samples[..samples.size - 1]), last)
 }

@@ -1,9 +1,9 @@
 // Counts runs of overloaded samples, and latches them until they're cleared.
 
 pub type Overloads {
-  level: F32,
+  pub readonly level: F32,
   // A run is counted when it reaches this many samples.
-  shortest_run: Int,
+  pub readonly shortest_run: Int,
   // The length of the current run, up to `shortest_run`.
   run: Int = 0,
   pub readonly count: Int = 0,
@@ -12,9 +12,7 @@ pub type Overloads {
 } where 0 <= run <= shortest_run and shortest_run >= 1
   claim 0 <= @history.cleared_at <= @history.samples.size
   claim @run == min(run_length(@history.samples, @level), @shortest_run)
-  // A run passes through each length once, so this counts it once, however long it lasts.
-  claim @count == @history.runs_since_clear(@level).count(length => length == @shortest_run)
-  claim @is_latched == @history.runs_since_clear(@level).any(length => length >= @shortest_run)
+  claim matches_history(@count, @is_latched, @history, @level, @shortest_run)
 
 pub fn Overloads.new(level: F32, shortest_run: Int) -> Overloads {
   require shortest_run >= 1
@@ -53,11 +51,22 @@ pub fn Overloads.clear(edit self) {
 // Every sample so far, and how many of them came before the last clear.
 pub spec data History { samples: List<F32>, cleared_at: Int }
 
-// For each sample since the last clear, how many overloaded samples in a row end with it.
-spec fn History.runs_since_clear(self, level: F32) -> [Int] {
-  run_lengths(@samples, @cleared_at, level)
+// Whether a count and a latch are exactly what the samples since the last clear call for.
+pub spec fn matches_history(
+  count: Int,
+  is_latched: Bool,
+  history: History,
+  level: F32,
+  shortest_run: Int,
+) -> Bool {
+  lengths = run_lengths(history.samples, history.cleared_at, level)
+
+  // A run passes through each length once, so this counts it once, however long it lasts.
+  count == lengths.count(length => length == shortest_run)
+    and is_latched == lengths.any(length => length >= shortest_run)
 }
 
+// For each sample at or after `from`, how many overloaded samples in a row end with it.
 spec fn run_lengths(samples: [F32], from: Int, level: F32) -> [Int] {
   if samples.size <= max(from, 0) { return [] }
   run_lengths(samples[..samples.size - 1], from, level) + [run_length(samples, level)]
