@@ -13,3 +13,10 @@
 5. Pauses don't drag my long-term level down.
 6. The bar rises and falls at the speeds that I chose, and one bad sample can't jam it.
 7. One channel's samples never show on another channel.
+
+## Other rules
+- The hold time and the length of a stretch are rounded up to whole samples.
+- Stretches follow one another from a channel's first sample, and don't overlap. So one that's partly a pause counts for less, and the unfinished one doesn't count yet.
+- Stretches that are more than 127 dB below the loudest share one bin, and are kept or left out together. That only shows with a gate of about that depth.
+- A run is counted as soon as it reaches `overload_run` samples, even if a clear came partway there. A change of sign doesn't end it.
+- `feed_channel` doesn't change whose turn it is in `feed`.
