@@ -68,17 +68,12 @@ fn start_slot(edit slots: [F64]) -> F64 {
 pub fn Peak.value(self) -> F64 {
   claim covers_recent(result, @samples, @hold)
 
-  held = @slots.max() else never
-  prove every slot in @slots { held >= slot }
+  // No sample that's within the hold has been pushed out yet.
   prove every i in max(@samples.size - 1 - @hold, 0)..@samples.size {
     0 <= slot_of(@samples.size - 1 - i, @filled, @span) < @slots.size
   }
 
-  prove every i in max(@samples.size - 1 - @hold, 0)..@samples.size {
-    not held < F64(@samples[i].abs())
-  }
-
-  prove covers_recent(held, @samples, @hold)
+  held = @slots.max() else never
   if @sinking > held { @sinking } else { held }
 }
 
