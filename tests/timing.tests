@@ -1,0 +1,91 @@
+// Each time in the settings, measured through a whole meter, from a slow sensor's rate to beyond
+// audio's. The sample counts are worked out here, and never by the package.
+
+import meters { Meter, Settings }
+
+// What's left of a step after one time constant, which is 1/e.
+const left_over = 0.36787944117144233
+
+// A sample rate, and how many samples it has in 80ms.
+fn each_rate() -> (F64, Size) {
+  each((37.5, 3), (1000.0, 80), (44_100.0, 3528), (48_000.0, 3840), (192_000.0, 15_360))
+}
+
+fn feed_steady(edit meter: Meter, level: F32, samples: Size) {
+  meter.feed(List.filled(samples, level))
+}
+
+// Feeds a click and then silence, until the peak first sinks. It returns how many silent samples
+// the click was held through, and gives up at a million.
+fn time_a_click(edit meter: Meter) -> Int? {
+  meter.feed([1.0])
+  for held in 0..1_000_000 {
+    meter.feed([0.0])
+    if meter.reading(0).peak < 1.0 { return held }
+  }
+
+  none
+}
+
+test "the bar keeps its attack and release at any rate" {
+  (sample_rate, per_80ms) = each_rate()
+  var meter = Meter.new(Settings { sample_rate, attack: 80ms, release: 160ms })
+  feed_steady(edit meter, -1.0, per_80ms)
+  expect meter.reading(0).bar.is_near(1.0 - left_over, 1e-9)
+
+  feed_steady(edit meter, 0.0, 2 * per_80ms)
+  expect meter.reading(0).bar.is_near((1.0 - left_over) * left_over, 1e-9)
+}
+
+test "power rises and falls by the averaging time at any rate" {
+  (sample_rate, per_80ms) = each_rate()
+  var meter = Meter.new(Settings { sample_rate, averaging: 80ms })
+  feed_steady(edit meter, 2.0, per_80ms)
+  expect meter.reading(0).rms.powi(2).is_near(4.0 * (1.0 - left_over), 1e-9)
+
+  feed_steady(edit meter, 0.0, per_80ms)
+  expect meter.reading(0).rms.powi(2).is_near(4.0 * (1.0 - left_over) * left_over, 1e-9)
+}
+
+test "a peak keeps its hold and its release at any rate" {
+  (sample_rate, per_80ms) = each_rate()
+  var meter = Meter.new(Settings { sample_rate, peak_hold: 80ms, peak_release: 160ms })
+  expect time_a_click(edit meter) is some(held) and per_80ms <= held <= per_80ms + per_80ms / 32
+
+  // It has already sunk for one sample.
+  feed_steady(edit meter, 0.0, 2 * per_80ms - 1)
+  expect meter.reading(0).peak.is_near(left_over, 1e-9)
+}
+
+// Whether the first stretch finishes on exactly this sample.
+fn first_stretch_takes(settings: Settings, samples: Size) -> Bool {
+  var meter = Meter.new(settings)
+  feed_steady(edit meter, 0.5, samples - 1)
+  if meter.reading(0).long_term is not none { return false }
+
+  meter.feed([0.5])
+  meter.reading(0).long_term == 0.5
+}
+
+test "a stretch keeps its length at any rate" {
+  (sample_rate, per_80ms) = each_rate()
+  expect first_stretch_takes(Settings { sample_rate, stretch: 400ms }, 5 * per_80ms)
+}
+
+test "a hold and a stretch are rounded up to whole samples, to the microsecond" {
+  // A hold of under 32 samples can't run over.
+  (sample_rate, time, samples) = each(
+    (48_000.0, 1us, 1),
+    (48_000.0, 500us, 24),
+    (48_000.0, 501us, 25),
+    (8000.0, 2900us, 24),
+    (1000.0, 20_001us, 21),
+    (100.0, 70ms, 7),  // In floats, 0.07 * 100 is a little over 7.
+    (0.25, 1m, 15),
+  )
+
+  settings = Settings { sample_rate, peak_hold: time, stretch: time }
+  var meter = Meter.new(settings)
+  expect time_a_click(edit meter) == samples
+  expect first_stretch_takes(settings, samples)
+}
