@@ -5,7 +5,7 @@ import ./follower { Follower, share_per_sample }
 import ./long_term { LongTerm }
 import ./overloads { Overloads, matches_history }
 import ./peak { Peak, covers_recent }
-import ./settings { InvalidSetting, Settings }
+import ./settings { InvalidSetting, Settings, is_rounded_up }
 
 // What one channel shows. Levels are in the samples' own unit, and are never negative.
 pub data Reading {
@@ -104,7 +104,7 @@ pub spec fn Channel.is_shown_by(self, reading: Reading) -> Bool {
 
 pub spec fn Channel.is_new_from(self, settings: Settings) -> Bool {
   @received().size == 0
-    and settings.samples_in(settings.peak_hold) == @peak.hold
+    and is_rounded_up(@peak.hold, settings.peak_hold, settings.sample_rate)
     and @overloads.level == settings.overload_level
     and @overloads.shortest_run == settings.overload_run
 }

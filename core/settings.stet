@@ -61,9 +61,26 @@ internal fn Settings.check(self) fails InvalidSetting {
 
 // Returns how many samples it takes to cover `time`, or none if it's negative or too long.
 internal fn Settings.samples_in(self, time: Duration) -> Size? {
+  require @sample_rate.is_finite(), @sample_rate > 0.0
+
+  claim if result is some(count) { is_rounded_up(count, time, @sample_rate) }
+
   if time < 0s { return none }
+  if time == 0s { return 0 }
 
   // Whole microseconds are exact where seconds aren't, so this doesn't round up a whole number.
   samples = F64(time.micros()) * @sample_rate / 1e6
+
+  // At a tiny rate that can underflow to 0, but any time takes a sample.
+  if samples < 1.0 { return 1 }
   Size.of(try samples.ceil().to_int())
+}
+
+// The claims are written in terms of these definitions, which share nothing with the code above.
+
+// Whether `count` is a time rounded up to whole samples. The margin is for the floats' rounding.
+pub spec fn is_rounded_up(count: Size, time: Duration, sample_rate: F64) -> Bool {
+  exact = time.float_seconds() * sample_rate
+  (count > 0) == (time > 0s)
+    and exact * (1.0 - 1e-14) <= F64(count) <= (exact + 1.0) * (1.0 + 1e-14)
 }

@@ -82,6 +82,7 @@ test "a hold and a stretch are rounded up to whole samples, to the microsecond" 
     (1000.0, 20_001us, 21),
     (100.0, 70ms, 7),  // In floats, 0.07 * 100 is a little over 7.
     (0.25, 1m, 15),
+    (5e-324, 1ms, 1),
   )
 
   settings = Settings { sample_rate, peak_hold: time, stretch: time }
