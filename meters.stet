@@ -21,7 +21,12 @@ pub type Meter {
 } where turn < channels.size
 
 pub fn Meter.new(settings: Settings) -> Meter fails InvalidSetting {
-  claim if succeeds { result.channel_count() == settings.channels }
+  claim succeeds == every setting: InvalidSetting { settings.meets(setting) }
+  claim if fails InvalidSetting(refused) { not settings.meets(refused) }
+  claim if succeeds {
+    result.channel_count() == settings.channels and result.turn == 0
+  }
+
   claim if succeeds {
     every channel in result.channels { channel.is_new_from(settings) }
   }

@@ -125,6 +125,23 @@ test "a run that spans blocks is one overload, latched until its own channel is 
   expect meter.reading(1) is Reading { overloads: 0, is_latched: false, .. }
 }
 
+test "the defaults are those in README.md" {
+  expect Settings { sample_rate: 48_000.0 } == Settings {
+    sample_rate: 48_000.0,
+    channels: 1,
+    attack: 10ms,
+    release: 300ms,
+    averaging: 300ms,
+    peak_hold: 1.5s,
+    peak_release: 500ms,
+    overload_level: 1.0,
+    overload_run: 1,
+    stretch: 400ms,
+    noise_floor: 0.0,
+    gate_db: 10.0,
+  }
+}
+
 test "a setting that makes no sense is refused by name" {
   for sample_rate in [0.0, -1.0, F64.nan(), F64.infinity()] {
     expect Meter.new(Settings { sample_rate }) fails :sample_rate
@@ -138,17 +155,30 @@ test "a setting that makes no sense is refused by name" {
   expect Meter.new(Settings { sample_rate: 1e18 }) fails :peak_hold
   expect Meter.new(Settings { ..mono, peak_release: -1us }) fails :peak_release
   expect Meter.new(Settings { ..mono, overload_level: 0.0 }) fails :overload_level
+  expect Meter.new(Settings { ..mono, overload_level: -1.0 }) fails :overload_level
   expect Meter.new(Settings { ..mono, overload_level: F32.nan() }) fails :overload_level
   expect Meter.new(Settings { ..mono, overload_run: 0 }) fails :overload_run
   expect Meter.new(Settings { ..mono, stretch: 0s }) fails :stretch
   expect Meter.new(Settings { ..mono, stretch: -1us }) fails :stretch
   expect Meter.new(Settings { ..mono, noise_floor: -1.0 }) fails :noise_floor
   expect Meter.new(Settings { ..mono, noise_floor: F64.nan() }) fails :noise_floor
+  expect Meter.new(Settings { ..mono, noise_floor: F64.infinity() }) fails :noise_floor
   expect Meter.new(Settings { ..mono, gate_db: -10.0 }) fails :gate_db
+  expect Meter.new(Settings { ..mono, gate_db: -1e-9 }) fails :gate_db
   expect Meter.new(Settings { ..mono, gate_db: F64.nan() }) fails :gate_db
 }
 
+test "a hold or a stretch may last up to 2^56 samples" {
+  longest = Settings { sample_rate: F64(1 << 56), peak_hold: 1s, stretch: 1s }
+  expect Meter.new(longest) succeeds
+  expect Meter.new(Settings { ..longest, peak_hold: 1s + 1us }) fails :peak_hold
+  expect Meter.new(Settings { ..longest, stretch: 1s + 1us }) fails :stretch
+}
+
+expect Meter.new(Settings { ..mono, channels: 256 }).channel_count() == 256
+
 expect "{InvalidSetting.attack}" == "attack must be at least 0s"
+expect "{InvalidSetting.noise_floor}" == "noise_floor must be finite and at least 0"
 
 expect decibels(1.0) == 0.0
 expect decibels(0.5).is_near(-6.0206, 1e-4)

@@ -63,6 +63,7 @@ internal fn Settings.check(self) fails InvalidSetting {
 internal fn Settings.samples_in(self, time: Duration) -> Size? {
   require @sample_rate.is_finite(), @sample_rate > 0.0
 
+  claim (result is not none) == is_countable(time, @sample_rate)
   claim if result is some(count) { is_rounded_up(count, time, @sample_rate) }
 
   if time < 0s { return none }
@@ -76,7 +77,29 @@ internal fn Settings.samples_in(self, time: Duration) -> Size? {
   Size.of(try samples.ceil().to_int())
 }
 
-// The claims are written in terms of these definitions, which share nothing with the code above.
+// The claims are written in terms of these definitions, which call none of the code above.
+
+// Whether one setting meets its requirement. A NaN never does.
+pub spec fn Settings.meets(self, setting: InvalidSetting) -> Bool {
+  match setting {
+    :sample_rate => 0.0 < @sample_rate < F64.infinity()
+    :channels => @channels >= 1
+    :attack => @attack >= 0s
+    :release => @release >= 0s
+    :averaging => @averaging >= 0s
+    :peak_hold => is_countable(@peak_hold, @sample_rate)
+    :peak_release => @peak_release >= 0s
+    :overload_level => @overload_level > 0.0
+    :overload_run => @overload_run >= 1
+    :stretch => @stretch > 0s and is_countable(@stretch, @sample_rate)
+    :noise_floor => 0.0 <= @noise_floor < F64.infinity()
+    :gate_db => @gate_db >= 0.0
+  }
+}
+
+spec fn is_countable(time: Duration, sample_rate: F64) -> Bool {
+  time >= 0s and F64(time.micros()) * sample_rate / 1e6 <= F64(1 << 56)
+}
 
 // Whether `count` is a time rounded up to whole samples. The margin is for the floats' rounding.
 pub spec fn is_rounded_up(count: Size, time: Duration, sample_rate: F64) -> Bool {
