@@ -106,6 +106,38 @@ test "the gate is measured from the mean power" {
   expect long_term(Settings { ..mono, gate_db: 14.1 }, [(1.0, 400), (7.0, 400)]) == 5.0
 }
 
+test "a deep gate tells two quiet levels apart" {
+  // The mean power is 4.8 dB under the loud stretch, so these are about 1 dB each side of the gate.
+  gate_db = each(30.0, 60.0, 120.0)
+  kept = F32(F64(10.0).pow(-(gate_db + 4.0) / 20.0))
+  left_out = F32(F64(10.0).pow(-(gate_db + 6.0) / 20.0))
+  var parts: List<(F32, Size)> = [(kept, 400), (left_out, 400)]
+  parts.insert(each(0..=2), (1.0, 400))
+  expect long_term(Settings { ..mono, gate_db }, parts) is some(level)
+    and level.powi(2).is_near((1.0 + F64(kept).powi(2)) / 2.0, 1e-12)
+}
+
+test "a sample that isn't finite is silence to the long-term level, and takes up its time" {
+  bad = each(F32.nan(), F32.infinity(), -F32.infinity())
+  expect long_term(mono, [(1.0, 100), (bad, 300)]) == 0.5
+  expect long_term(mono, [(bad, 400)]) is none
+}
+
+test "the noise floor is a level, and only what's above it counts" {
+  expect long_term(Settings { ..mono, noise_floor: 0.25 }, [(0.25, 400)]) is none
+  expect long_term(Settings { ..mono, noise_floor: 0.2499 }, [(0.25, 400)]) == 0.25
+}
+
+test "levels come back in the samples' unit, however small or large" {
+  sample = each(F32.from_bits(1), 1e-20, 32_768.0, F32.max_value())
+  var meter = Meter.new(mono)
+  meter.feed(List.filled(10_000, -sample))
+  reading = meter.reading(0)
+  for level in [reading.bar, reading.rms, reading.peak, reading.long_term else 0.0] {
+    expect (level / F64(sample)).is_near(1.0, 1e-9)
+  }
+}
+
 test "a noise floor leaves out idling, even when that's nearly all there is" {
   mostly_idle: List<(F32, Size)> = [(2.0, 400), (0.25, 40_000)]
   expect long_term(mono, mostly_idle) is some(level) and level < 0.4

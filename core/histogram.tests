@@ -18,6 +18,21 @@ test "powers below the last bin are still counted" {
   expect gated([3.0, 1e-200, 1e-300], 0.0) == 1.0
 }
 
+fn power_at(db: F64) -> F64 { F64(10.0).pow(db / 10.0) }
+
+// How many are kept of a loud power and two that are 0.2 dB each side of a gate, at `gate_db`.
+fn kept_around(gate_db: F64) -> F64 {
+  loud = power_at(0.25)
+  powers = [loud, power_at(gate_db + 0.2), power_at(gate_db - 0.2)]
+  mean = gated(powers, power_at(gate_db) / (loud / 3.0)) else panic("there are powers")
+  (loud / mean).round()
+}
+
+test "powers are told apart down to 127 dB, and share a bin below that" {
+  expect kept_around(-127.0) == 2.0
+  expect kept_around(-127.5) == 3.0
+}
+
 expect gated([5e-324, 1e308], 0.1) == 1e308
 
 fn mean_from(powers: [F64], lowest: F64) -> F64 {
