@@ -17,6 +17,6 @@
 ## Other rules
 - The hold time and the length of a stretch are rounded up to whole samples.
 - Stretches follow one another from a channel's first sample, and don't overlap. So one that's partly a pause counts for less, and the unfinished one doesn't count yet.
-- Stretches that are more than 127 dB below the loudest share one bin, and are kept or left out together. That only shows with a gate of about that depth.
+- Stretches that are more than 127 dB below the loudest share one bin, and are kept or left out together. That only shows if the gate falls that low. It's measured from the mean power, so a `gate_db` of 110 does if the mean is 18 dB under the loudest.
 - A run is counted as soon as it reaches `overload_run` samples, even if a clear came partway there. A change of sign doesn't end it.
 - `feed_channel` doesn't change whose turn it is in `feed`.

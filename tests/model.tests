@@ -1,0 +1,108 @@
+// Compares a meter's averages with slow ones that keep every sample. These are written from
+// README.md and NOTES.md, and mustn't call the package.
+
+import meters { Meter, Settings }
+import random { Rng }
+
+fn magnitude(sample: F32) -> F64 {
+  if sample.is_finite() { F64(sample).abs() } else { 0.0 }
+}
+
+fn mean(values: [F64]) -> F64 { values.sum() / F64(values.size) }
+
+fn expect_follows(shown: F64, inputs: [F64], up: Duration, down: Duration, sample_rate: F64) {
+  var value = 0.0, previous = 0.0
+  for input in inputs {
+    time = if input > value { up } else { down }
+    gap_left = if time == 0s { 0.0 } else { (-1.0 / sample_rate / time.float_seconds()).exp() }
+    previous = value
+    value = input + (value - input) * gap_left
+  }
+
+  // After a steep fall, the previous value's rounding is large beside what's left. And a meter
+  // drops to 0 once it has faded far below the square of any F32.
+  expect shown.is_near(value, 1e-9 * value + 1e-14 * previous + 1e-180)
+}
+
+fn db(power: F64) -> F64 { 10.0 * power.log10() }
+
+fn rms_from(powers: [F64], lowest_db: F64) -> F64 {
+  mean(powers.filter(power => db(power) >= lowest_db)).sqrt()
+}
+
+// The least and the most that the long-term level may be.
+fn long_term(powers: [F64], settings: Settings) -> (F64, F64)? {
+  // Each rate here is a whole number, so this is exact.
+  rate = settings.sample_rate.to_int() else panic("the rate is finite")
+  length = (settings.stretch.micros() * rate).ceil_div(1_000_000)
+  stretches = List.filled_by(powers.size / length, i => mean(powers[i * length..(i + 1) * length]))
+  heard = stretches.filter(power => power.sqrt() > settings.noise_floor)
+  loudest = try heard.max()
+
+  // The gate is judged to within 0.5 dB, except that all the stretches more than 127 dB below the
+  // loudest may be kept or left out together.
+  gate_db = db(mean(heard)) - settings.gate_db
+  shared_db = db(loudest) - 127.0
+  lowest_db = if gate_db < shared_db { -F64.infinity() } else { gate_db - 0.5 }
+  (rms_from(heard, lowest_db), rms_from(heard, max(gate_db + 0.5, shared_db)))
+}
+
+// Any number of microseconds, up to the length of `samples`.
+fn any_time(edit rng: Rng, samples: Int, rate: Int) -> Duration {
+  if rng.below(8) == 0 { 0s } else { rng.below(samples * 1_000_000 / rate) * 1us }
+}
+
+fn any_settings(edit rng: Rng, unit: F64) -> Settings {
+  rate = [3, 1000, 44_100, 48_000, 2_000_000][rng.below(5)]
+  Settings {
+    sample_rate: F64(rate),
+    attack: any_time(edit rng, 50, rate),
+    release: any_time(edit rng, 500, rate),
+    averaging: any_time(edit rng, 500, rate),
+    stretch: any_time(edit rng, 30, rate) + 1us,
+    noise_floor: unit * [0.0, 1e-5, 0.01][rng.below(3)],
+    gate_db: 1.0 + 110.0 * rng.float().powi(2),
+  }
+}
+
+// Noise at one loudness, anywhere in a range of 140 dB, with a few samples that aren't finite.
+fn any_block(edit rng: Rng, unit: F64) -> List<F32> {
+  gain = if rng.below(8) == 0 { 0.0 } else { unit * F64(10.0).pow(-7.0 * rng.float()) }
+  glitches = [F32.nan(), F32.infinity(), -F32.infinity()]
+  List.filled_by(rng.below(60), _ => {
+    if rng.below(40) == 0 { glitches[rng.below(3)] } else { F32(gain * (2.0 * rng.float() - 1.0)) }
+  })
+}
+
+fn expect_agreement(seed: u32) {
+  var rng = random.new(seed)
+  unit = F64(10.0).powi(rng.below(61) - 30)
+  settings = any_settings(edit rng, unit)
+  rate = settings.sample_rate
+
+  var meter = Meter.new(settings), levels = List<F64>()
+  for _ in 0..25 {
+    block = any_block(edit rng, unit)
+    meter.feed(block)
+    if rng.below(4) == 0 { meter.clear_overloads(0) }
+    reading = meter.reading(0)
+
+    levels += block.map(magnitude)
+    powers = levels.map(level => level * level)
+    expect_follows(reading.bar, levels, settings.attack, settings.release, rate)
+    expect_follows(reading.rms.powi(2), powers, settings.averaging, settings.averaging, rate)
+
+    if long_term(powers, settings) is some((low, high)) {
+      expect reading.long_term is some(level) and low * (1.0 - 1e-9) <= level <= high * (1.0 + 1e-9)
+    } else {
+      expect reading.long_term is none
+    }
+  }
+}
+
+test "the averages agree with slow ones, at any rate and in any unit" (seed: u32) {
+  expect_agreement(seed)
+}
+
+test "they agree when a gate of 110 dB reaches the shared bin" { expect_agreement(2_028_806_105) }
+test "they agree when the power falls by 100 dB in one sample" { expect_agreement(3_018_693_832) }
