@@ -7,9 +7,6 @@
 const bin_count = 256
 const bin_width_db = 0.5
 
-// A level in bin widths above a power of 1. The range has room for any positive F64.
-type Step = Int where -10_000 <= it <= 10_000
-
 // A bin keeps its powers' total, so its width affects only which ones are left out. Its count is
 // only ever a divisor, and is exact up to 2^53.
 type Bin { count: F64 = 0.0, total: F64 = 0.0 }
@@ -25,31 +22,35 @@ fn Bin.mean(self) -> F64? {
 
 pub type Histogram {
   // The step of the first bin.
-  top: Step = -10_000,
+  top: F64 = -F64.infinity(),
   // Loudest first. The last bin also takes everything below it.
   bins: [Bin; bin_count] = [Bin {}; bin_count],
 }
 
 pub fn Histogram.new() -> Histogram { Histogram {} }
 
-// Adds a power, which has to be finite and above 0.
 pub fn Histogram.add(edit self, power: F64) {
-  step = step_of(power) else panic("a power must be finite and above 0")
+  proved require power > 0.0
+
+  step = step_of(power)
   if step > @top { @raise_top(step) }
-  @bins[min(@top - step, bin_count - 1)].merge(Bin { count: 1.0, total: power })
+  @bins[bin_at(@top - step)].merge(Bin { count: 1.0, total: power })
 }
 
-fn step_of(power: F64) -> Step? {
-  Step.of(try (10.0 * power.log10() / bin_width_db).floor().to_int())
-}
+// A level in whole bin widths above a power of 1.
+fn step_of(power: F64) -> F64 { (10.0 * power.log10() / bin_width_db).floor() }
 
-fn Histogram.raise_top(edit self, top: Step) {
+// The bin for what's `depth` steps below the top.
+fn bin_at(depth: F64) -> Size { depth.to_int_clamped(0, bin_count - 1) }
+
+fn Histogram.raise_top(edit self, top: F64) {
   require top > @top
 
   claim @top == top
 
+  shift = bin_at(top - @top)
   var moved = [Bin {}; bin_count]
-  for i, bin in @bins { moved[min(i + top - @top, bin_count - 1)].merge(bin) }
+  for i, bin in @bins { moved[min(i + shift, bin_count - 1)].merge(bin) }
   @bins = moved
   @top = top
 }

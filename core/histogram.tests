@@ -35,6 +35,9 @@ test "powers are told apart down to 127 dB, and share a bin below that" {
 
 expect gated([5e-324, 1e308], 0.1) == 1e308
 
+// No F32s can add up to an infinite power, but if a slip let one in, it would show.
+expect gated([1.0, F64.infinity(), 1.0], 0.1) == F64.infinity()
+
 fn mean_from(powers: [F64], lowest: F64) -> F64 {
   kept = powers.filter(power => power >= lowest)
   kept.sum() / F64(kept.size)

@@ -14,9 +14,10 @@ pub type LongTerm {
   total: F64 = 0.0,
   finished: Histogram = Histogram.new(),
 } where filled < stretch
+  claim @silent_power >= 0.0
 
 pub fn LongTerm.new(stretch: Size, noise_floor: F64, gate_db: F64) -> LongTerm {
-  require stretch >= 1
+  require stretch >= 1, noise_floor >= 0.0
 
   LongTerm {
     stretch,
