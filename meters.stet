@@ -2,7 +2,9 @@
 
 pub module
 
-must only panic explicitly
+// A panic or a hang in `feed` would stop the user's whole program.
+must not panic
+must terminate
 
 part laws
 

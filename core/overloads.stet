@@ -34,7 +34,8 @@ pub fn Overloads.add(edit self, sample: F32) {
     return
   }
 
-  if @run == @shortest_run - 1 { @count += 1 }
+  // The count stops at the largest Int, which takes 2^64 samples to reach.
+  if @run == @shortest_run - 1 { @count = @count.saturating_add(1) }
   if @run < @shortest_run { @run += 1 }
   if @run == @shortest_run { @is_latched = true }
 }
@@ -62,7 +63,7 @@ pub spec fn matches_history(
   lengths = run_lengths(history.samples, history.cleared_at, level)
 
   // A run passes through each length once, so this counts it once, however long it lasts.
-  count == lengths.count(length => length == shortest_run)
+  count == min(lengths.count(length => length == shortest_run), Int.max_value())
     and is_latched == lengths.any(length => length >= shortest_run)
 }
 

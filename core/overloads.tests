@@ -28,6 +28,14 @@ test play {
   "##c#", 3           => (1, true)
 }
 
+test "a full count stays full, and doesn't panic" {
+  var overloads = Overloads { level: 1.0, shortest_run: 1, count: Int.max_value() - 1 }
+  for sample in [F32(2.0), 0.5, 2.0] {
+    overloads.add(sample)
+    expect overloads.count == Int.max_value() and overloads.is_latched
+  }
+}
+
 fn is_overloaded(sample: F32) -> Bool {
   var overloads = Overloads.new(5.0, 1)
   overloads.add(sample)
