@@ -88,9 +88,7 @@ proof fn samples_resume(channel: Int, block: [F32], cut: Size, first: Size, coun
 }
 
 proof fn channel_resumes(channel: Channel, earlier: [F32], later: [F32]) {
-  claim if channel.after(earlier) is some(halfway) {
-    identical(halfway.after(later), channel.after(earlier + later))
-  }
+  claim identical(channel.after(earlier).after(later), channel.after(earlier + later))
 
   if later.size > 0 { channel_resumes(channel, earlier, later[..later.size - 1]) }
 }

@@ -58,7 +58,7 @@ pub fn Meter.feed_channel(edit self, channel: Int, block: [F32]) {
   require 0 <= channel < @channel_count()
 
   claim never allocates
-  claim identical((old @channels)[channel].after(block), some(@channels[channel]))
+  claim identical((old @channels)[channel].after(block), @channels[channel])
   claim only_changed(channel, old self, self)
 
   @channels[channel].feed(block)
@@ -99,7 +99,7 @@ spec fn was_dealt(before: Meter, block: [F32], after: Meter) -> Bool {
     and after.turn == (before.turn + block.size) % count
     and every channel in 0..count {
       own = samples_of(channel, block, before.turn, count)
-      identical(before.channels[channel].after(own), some(after.channels[channel]))
+      identical(before.channels[channel].after(own), after.channels[channel])
     }
 }
 

@@ -62,10 +62,10 @@ pub fn Channel.add(edit self, sample: F32) {
 }
 
 pub fn Channel.feed(edit self, block: [F32]) {
-  claim identical((old self).after(block), some(self))
+  claim identical((old self).after(block), self)
 
   for at, sample in block {
-    invariant identical((old self).after(block[..at]), some(self))
+    invariant identical((old self).after(block[..at]), self)
 
     @add(sample)
   }
@@ -126,24 +126,20 @@ spec fn Channel.has_rules_of(self, other: Channel) -> Bool {
 }
 
 // What the channel becomes if it's given these samples one at a time.
-pub spec fn Channel.after(self, samples: [F32]) -> Channel? {
-  claim if result is some(next) {
-    identical(next.received(), @received() + samples) and next.has_rules_of(self)
-  }
+pub spec fn Channel.after(self, samples: [F32]) -> Channel {
+  claim identical(result.received(), @received() + samples) and result.has_rules_of(self)
 
   // No samples can undo an overload.
-  claim if result is some(next) {
-    next.overloads.history.cleared_at == @overloads.history.cleared_at
-      and next.overloads.count >= @overloads.count
-      and (next.overloads.is_latched or not @overloads.is_latched)
-  }
+  claim result.overloads.history.cleared_at == @overloads.history.cleared_at
+    and result.overloads.count >= @overloads.count
+    and (result.overloads.is_latched or not @overloads.is_latched)
 
   last = samples.last() else return self
-  with_sample(try @after(samples[..samples.size - 1]), last)
+  with_sample(@after(samples[..samples.size - 1]), last)
 }
 
-// Lets a claim call `add`. To a proof, the result is none if that doesn't return.
-fn with_sample(take channel: Channel, sample: F32) -> Channel? {
+// Lets a claim call `add`.
+fn with_sample(take channel: Channel, sample: F32) -> Channel {
   channel.add(sample)
   channel
 }
