@@ -33,6 +33,19 @@ pub proof fn feed_channel_ignores_cuts(meter: Meter, channel: Size, samples: [F3
   channel_resumes(meter.channels[channel], samples[..cut], samples[cut..])
 }
 
+// A NaN or an infinity does just what a 0 would to the bar and the averages, whatever follows it.
+pub proof fn bad_sample_is_silence(meter: Meter, channel: Size, bad: F32, later: [F32]) {
+  require channel < meter.channel_count(), not bad.is_finite()
+
+  spec before = meter.channels[channel]
+
+  claim before.after([bad]).after(later).has_averages_of(before.after([0.0]).after(later))
+
+  if later.size > 0 {
+    bad_sample_is_silence(meter, channel, bad, later[..later.size - 1])
+  }
+}
+
 fn fed(take meter: Meter, block: [F32]) -> Meter {
   meter.feed(block)
   meter

@@ -113,10 +113,12 @@ pub spec fn Channel.is_new_from(self, settings: Settings) -> Bool {
 pub spec fn Channel.is_cleared_from(self, before: Channel) -> Bool {
   @overloads.history.cleared_at == before.received().size
     and @has_rules_of(before)
-    and identical(
-      (@bar, @power, @peak, @long_term),
-      (before.bar, before.power, before.peak, before.long_term),
-    )
+    and @has_averages_of(before)
+    and identical(@peak, before.peak)
+}
+
+pub spec fn Channel.has_averages_of(self, other: Channel) -> Bool {
+  identical((@bar, @power, @long_term), (other.bar, other.power, other.long_term))
 }
 
 spec fn Channel.has_rules_of(self, other: Channel) -> Bool {
