@@ -36,7 +36,7 @@ demo/main.stet draws a meter for a motor that starts, snags and stops. Build it 
 
 Samples are `F32`s in any unit, and levels come back in that unit. Channels are numbered from 0, and naming one that the meter doesn't have is a panic. A NaN or an infinity is an overloaded sample, and the bar and the averages take it as silence.
 
-A channel takes under 5 KB however long it runs, and only `new` allocates. A sample took about 10 ns on one x86-64 core, so an hour of 48 kHz stereo takes about 4 seconds.
+A channel takes under 5 KB however long it runs, and only `new` allocates. It doesn't limit `channels`, so check a number that comes from a file. A sample took about 10 ns on one x86-64 core, so an hour of 48 kHz stereo takes about 4 seconds.
 
 ## Readings and their settings
 `sample_rate`, in samples per second for each channel, has to be given, and `channels` is 1 unless you set it. The times marked * are time constants: how long a value takes to cover 63% of a step, where `0s` is at once.
@@ -48,19 +48,28 @@ A channel takes under 5 KB however long it runs, and only `new` allocates. A sam
 | `peak` | The highest magnitude within the hold time, which then sinks. A hold may run over by 1/32, and is never short. | `peak_hold: 1.5s`, `peak_release: 500ms`\* |
 | `overloads` | The runs counted since the last clear. A run is `overload_run` or more samples in a row whose magnitude is at least `overload_level`. | `overload_level: 1.0`, `overload_run: 1` |
 | `is_latched` | Whether there's been an overload since the last clear. Light the lamp by this. | The same |
-| `long_term` | The rms of everything so far. It leaves out stretches at or below `noise_floor`, and then those more than `gate_db` under the mean power of the rest, judged to within 0.5 dB. It's none until a stretch counts. | `stretch: 400ms`, `gate_db: 10.0`, `noise_floor: 0.0` |
+| `long_term` | The rms of everything so far. It leaves out stretches at or below `noise_floor`, and then those more than `gate_db` under the mean power of the rest, judged to within 0.5 dB down to 127 dB below the loudest. It's none until a stretch counts. | `stretch: 400ms`, `gate_db: 10.0`, `noise_floor: 0.0` |
 
 - If you scale 16-bit audio by 1/32768, set `overload_level` to `32767.0 / 32768.0`, or positive clipping is missed.
 - If the source idles nearly all the time, set `noise_floor` above its idle level, or the idling becomes the long-term level.
 - Samples are measured as they are, with no frequency weighting, offset removal or oversampling. So `long_term` isn't LUFS, and `peak` isn't a true peak.
 
 ## What's proved
-These hold for any samples, in calls that return.
+These hold for any samples and settings.
+- No call panics or loops forever, as long as you name a channel that the meter has, and `new` doesn't run out of memory. So a program that says `must not panic` can use the package.
+- `new` accepts exactly the settings that meet the requirements in core/settings.stet, and a refusal names one that doesn't.
 - Cutting a block in two, anywhere, leaves the meter exactly the same, with `feed` and with `feed_channel` (laws.stet).
-- Each channel gets just its own samples, in order. Feeding or clearing one channel leaves the others alone.
-- A reading's peak is never below the magnitude of a sample within the hold, apart from a NaN, which has none. Turning the hold time into a number of samples is only tested.
-- A reading's count is exactly the number of runs that have reached `overload_run` since the last clear. It's latched exactly if a sample since then was in a run that had reached that length, so only a clear opens it.
+- Each channel gets just its own samples, in order, and `feed` starts with channel 0. Feeding or clearing one channel leaves the others alone.
+- A reading's peak is never below the magnitude of a sample within the hold, apart from a NaN, which has none. The hold is `peak_hold` rounded up to whole samples, give or take one part in 10^14 for the floats' rounding.
+- A reading's count is exactly the number of runs that have reached `overload_run` since the last clear, up to the largest Int, where it stays. It's latched exactly if a sample since then was in a run that had reached that length, so only a clear opens it.
+- A NaN or an infinity does just what a 0 would to the bar and the averages, whatever follows it.
 
 The compiler also checks that feeding, reading and clearing never allocate.
 
-**Only tested:** the values of `bar`, `rms` and `long_term`; that a peak is let go in time, and how it sinks; which settings are refused; `decibels`; and that no sample causes a panic.
+**Checked at run time:** the channel that you name, unless your program proves that it's in range.
+
+**Only tested:**
+- The values of `bar`, `rms` and `long_term`, which are compared with a slow model at rates from 3 Hz to 2 MHz, and that they stay finite.
+- That the time constants and the stretches last as long as you set.
+- That a peak is no higher than it should be, that it's let go in time, and how it sinks.
+- The defaults, the example above, and `decibels`.
