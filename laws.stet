@@ -78,6 +78,8 @@ proof fn dealing_resumes(
     identical(divided.channels[channel], whole.channels[channel])
   } by {
     samples_resume(channel, samples, cut, meter.turn, count)
+
+    // The cut divides this channel's samples in two as well, and it carries on across that.
     channel_resumes(
       meter.channels[channel],
       samples_of(channel, samples[..cut], meter.turn, count),

@@ -64,11 +64,7 @@ pub fn Channel.add(edit self, sample: F32) {
 pub fn Channel.feed(edit self, block: [F32]) {
   claim identical((old self).after(block), self)
 
-  for at, sample in block {
-    invariant identical((old self).after(block[..at]), self)
-
-    @add(sample)
-  }
+  for sample in block { @add(sample) }
 }
 
 pub fn Channel.clear_overloads(edit self) {
