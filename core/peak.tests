@@ -24,11 +24,11 @@ test "a NaN is ignored, and an infinity is held and then dropped" {
   expect values(1, [F32.infinity(), 1.0, 0.0]) == [F64.infinity(), F64.infinity(), 1.0]
 }
 
-test "a peak that shares a slot with an infinity is dropped with it" {
+test "a peak that shares a slot with an infinity still sinks" {
   var samples = List.filled(140, F32(0.0))
   samples[0] = F32.infinity()
   samples[1] = 8.0
-  expect values(128, samples)[129..131] == [F64.infinity(), 0.0]
+  expect values(128, samples)[130..132] == [4.0, 2.0]
 }
 
 test "a hold is never short, and runs over by at most 1/32" {
