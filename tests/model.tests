@@ -1,4 +1,4 @@
-// Compares a meter's averages with slow ones that keep every sample. These are written from
+// Compares a meter's levels with slow ones that keep every sample. These are written from
 // README.md and NOTES.md, and mustn't call the package.
 
 import meters { Meter, Settings }
@@ -52,8 +52,10 @@ fn any_time(edit rng: Rng, samples: Int, rate: Int) -> Duration {
   if rng.below(8) == 0 { 0s } else { rng.below(samples * 1_000_000 / rate) * 1us }
 }
 
+fn any_rate(edit rng: Rng) -> Int { [3, 1000, 44_100, 48_000, 2_000_000][rng.below(5)] }
+
 fn any_settings(edit rng: Rng, unit: F64) -> Settings {
-  rate = [3, 1000, 44_100, 48_000, 2_000_000][rng.below(5)]
+  rate = any_rate(edit rng)
   Settings {
     sample_rate: F64(rate),
     attack: any_time(edit rng, 50, rate),
@@ -106,3 +108,52 @@ test "the averages agree with slow ones, at any rate and in any unit" (seed: u32
 
 test "they agree when a gate of 110 dB reaches the shared bin" { expect_agreement(2_028_806_105) }
 test "they agree when the power falls by 100 dB in one sample" { expect_agreement(3_018_693_832) }
+
+// The highest that any one sample would show by itself, if it were held for exactly `hold` more,
+// and each one after those left `share_left` of it.
+fn ideal_peak(samples: [F32], hold: Int, share_left: F64) -> F64 {
+  var highest = 0.0
+  for i, sample in samples {
+    age = samples.size - 1 - i
+    if age > hold {
+      highest = max(highest, magnitude(sample) * share_left.powi(age - hold))
+    } else if not sample.is_nan() {
+      highest = max(highest, F64(sample).abs())
+    }
+  }
+
+  highest
+}
+
+fn expect_ideal_peak(seed: u32) {
+  var rng = random.new(seed)
+  unit = F64(10.0).powi(rng.below(61) - 30)
+  rate = any_rate(edit rng)
+  settings = Settings {
+    sample_rate: F64(rate),
+    peak_hold: any_time(edit rng, 300, rate),
+    peak_release: any_time(edit rng, 300, rate),
+  }
+
+  hold = (settings.peak_hold.micros() * rate).ceil_div(1_000_000)
+  share_left = (-1.0 / F64(rate) / settings.peak_release.float_seconds()).exp()
+  rounding = 1e-15
+
+  var meter = Meter.new(settings), samples = List<F32>()
+  for _ in 0..12 {
+    // The pause lets a block's peaks run out their hold.
+    block = any_block(edit rng, unit) + List.filled(rng.below(2 * hold + 3), F32(0.0))
+    meter.feed(block)
+    samples += block
+
+    peak = meter.reading(0).peak
+    expect peak >= ideal_peak(samples, hold, max(share_left - rounding, 0.0)) - 1e-180
+    expect peak <= ideal_peak(samples, hold + hold / 32, share_left + rounding)
+  }
+}
+
+test "each peak is held and then sinks, in any unit and whatever comes beside it" (seed: u32) {
+  expect_ideal_peak(seed)
+}
+
+test "it does when the release is far shorter than a sample" { expect_ideal_peak(2_625_687_471) }
