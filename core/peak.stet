@@ -13,13 +13,16 @@ pub type Peak {
   pub readonly hold: Size,
   // How many samples a slot covers.
   span: Size,
-  // Each slot's highest magnitude, newest first.
+  // Each slot's highest finite magnitude, newest first.
   slots: List<F64>,
   // How many samples the newest slot has had.
   filled: Size = 0,
   // What's left of the peaks whose hold is over, and the share of it that each sample takes away.
   sinking: F64 = 0.0,
   fall: F64,
+  // How many more samples it takes to end the last infinity's hold. An infinity can't sink, so it
+  // stays out of the slots, where it would replace a peak that can.
+  infinite_for: Int = 0,
   pub readonly samples: ProofOnly<List<F32>> = proof_only([]),
 } where span >= 1 and filled <= span and slots.size >= 1
   claim (@slots.size - 1) * @span >= @hold
@@ -27,7 +30,10 @@ pub type Peak {
   claim every slot in @slots { slot >= 0.0 }
   claim every i, sample in @samples {
     k = slot_of(@samples.size - 1 - i, @filled, @span)
-    if k < @slots.size { not @slots[k] < F64(sample.abs()) }
+    if k < @slots.size and sample.is_finite() { @slots[k] >= F64(sample.abs()) }
+  }
+  claim every i, sample in @samples {
+    if sample.abs() == F32.infinity() { @infinite_for > @hold - (@samples.size - 1 - i) }
   }
 
 pub fn Peak.new(hold: Size, fall: F64) -> Peak {
@@ -40,14 +46,14 @@ pub fn Peak.add(edit self, sample: F32) {
 
   if @filled == @span {
     expired = start_slot(edit @slots)
-
-    // An infinity would never sink, so it's dropped.
-    if expired.is_finite() { @sinking = max(@sinking, expired) }
+    @sinking = max(@sinking, expired)
     @filled = 0
   }
 
   magnitude = F64(sample.abs())
-  if magnitude > @slots[0] { @slots[0] = magnitude }  // Unlike `max`, this ignores a NaN.
+  if sample.is_finite() and magnitude > @slots[0] { @slots[0] = magnitude }
+  if @infinite_for > 0 { @infinite_for -= 1 }
+  if sample.abs() == F32.infinity() { @infinite_for = @hold + 1 }
   @filled += 1
   @sinking = approach(@sinking, 0.0, @fall)
   @samples = proof_only(@samples + [sample])
@@ -73,6 +79,7 @@ pub fn Peak.value(self) -> F64 {
     0 <= slot_of(@samples.size - 1 - i, @filled, @span) < @slots.size
   }
 
+  if @infinite_for > 0 { return F64.infinity() }
   held = @slots.max() else never
   if @sinking > held { @sinking } else { held }
 }
