@@ -128,6 +128,12 @@ test "the noise floor is a level, and only what's above it counts" {
   expect long_term(Settings { ..mono, noise_floor: 0.2499 }, [(0.25, 400)]) == 0.25
 }
 
+test "idling exactly at the noise floor is left out, even if its powers don't add up exactly" {
+  idle: F32 = 0.03
+  settings = Settings { sample_rate: 48_000.0, noise_floor: F64(idle) }
+  expect long_term(settings, [(0.125, 19_200), (idle, 192_000)]) == 0.125
+}
+
 test "levels come back in the samples' unit, however small or large" {
   sample = each(F32.from_bits(1), 1e-20, 32_768.0, F32.max_value())
   var meter = Meter.new(mono)
