@@ -110,6 +110,24 @@ test "each run is counted once and stays latched, wherever the clears fall" (see
     == runs.count(run => run.size >= settings.overload_run)
 }
 
+test "any steady level is silent at the noise floor, and heard just above it" (seed: u32) {
+  // Random bits give powers that round as they're added, which a generated F32's seldom do.
+  var rng = random.new(seed)
+  sample = F32.from_bits(u32(rng.below(1 << 32)))
+  idle = sample.abs()
+  louder = idle.nextafter(F32.infinity())
+  if not louder.is_finite() { return }
+
+  length = 1 + rng.below(2000)
+  var meter =
+    Meter.new(Settings { sample_rate: 1000.0, stretch: length * 1ms, noise_floor: F64(idle) })
+  meter.feed(List.filled(3 * length, sample))
+  expect meter.reading(0).long_term is none
+
+  meter.feed(List.filled(length, louder))
+  expect meter.reading(0).long_term is some(level) and (level / F64(louder)).is_near(1.0, 1e-12)
+}
+
 test "no sample can jam a reading" (samples: List<F32>) {
   var meter = Meter.new(Settings { sample_rate: 2.0 })
   meter.feed(samples)
