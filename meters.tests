@@ -126,6 +126,10 @@ test "a sample that isn't finite is silence to the long-term level, and takes up
 test "the noise floor is a level, and only what's above it counts" {
   expect long_term(Settings { ..mono, noise_floor: 0.25 }, [(0.25, 400)]) is none
   expect long_term(Settings { ..mono, noise_floor: 0.2499 }, [(0.25, 400)]) == 0.25
+  expect long_term(Settings { ..mono, noise_floor: 0.25 }, [(0.5, 100), (0.0, 300)]) is none
+
+  // This floor's power is infinite.
+  expect long_term(Settings { ..mono, noise_floor: 1e200 }, [(F32.max_value(), 800)]) is none
 }
 
 test "idling exactly at the noise floor is left out, even if its powers don't add up exactly" {

@@ -12,6 +12,9 @@ pub type LongTerm {
   // How many samples the unfinished stretch has had, and the total of their powers.
   filled: Size = 0,
   total: F64 = 0.0,
+  // Whether any of them was above the noise floor. If none was, rounding can still lift their mean
+  // over it.
+  has_signal: Bool = false,
   finished: Histogram = Histogram.new(),
 } where filled < stretch
   claim @silent_power >= 0.0
@@ -29,6 +32,7 @@ pub fn LongTerm.new(stretch: Size, noise_floor: F64, gate_db: F64) -> LongTerm {
 // Adds one sample's power.
 pub fn LongTerm.add(edit self, power: F64) {
   @total += power
+  if power > @silent_power { @has_signal = true }
   if @filled + 1 < @stretch {
     @filled += 1
     return
@@ -36,9 +40,10 @@ pub fn LongTerm.add(edit self, power: F64) {
 
   // Silence stays out of the histogram, where it would lower the gate for everything else.
   mean = @total / F64(@stretch)
-  if mean > @silent_power { @finished.add(mean) }
+  if @has_signal and mean > @silent_power { @finished.add(mean) }
   @filled = 0
   @total = 0.0
+  @has_signal = false
 }
 
 // Returns none until a stretch that isn't silent has finished.
