@@ -117,6 +117,13 @@ test "a deep gate tells two quiet levels apart" {
     and level.powi(2).is_near((1.0 + F64(kept).powi(2)) / 2.0, 1e-12)
 }
 
+test "a deep gate still leaves out what's far below it" {
+  // The gate falls 150 dB under the loud stretch, and the others are 130 and 240 dB under it.
+  parts: List<(F32, Size)> = [(1.0, 400), (3e-7, 20 * 400), (1e-12, 1000 * 400)]
+  level = long_term(Settings { ..mono, gate_db: 120.0 }, parts) else panic("there are stretches")
+  expect level.is_near(F64(1.0 / 21.0).sqrt(), 1e-9)
+}
+
 test "a sample that isn't finite is silence to the long-term level, and takes up its time" {
   bad = each(F32.nan(), F32.infinity(), -F32.infinity())
   expect long_term(mono, [(1.0, 100), (bad, 300)]) == 0.5
