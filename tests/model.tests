@@ -37,14 +37,19 @@ fn long_term(powers: [F64], settings: Settings) -> (F64, F64)? {
   length = (settings.stretch.micros() * rate).ceil_div(1_000_000)
   stretches = List.filled_by(powers.size / length, i => mean(powers[i * length..(i + 1) * length]))
   heard = stretches.filter(power => power.sqrt() > settings.noise_floor)
-  loudest = try heard.max()
+  if heard.is_empty() { return none }
 
-  // The gate is judged to within 0.5 dB, except that all the stretches more than 127 dB below the
-  // loudest may be kept or left out together.
+  // The gate is judged to within 0.5 dB.
   gate_db = db(mean(heard)) - settings.gate_db
-  shared_db = db(loudest) - 127.0
-  lowest_db = if gate_db < shared_db { -F64.infinity() } else { gate_db - 0.5 }
-  (rms_from(heard, lowest_db), rms_from(heard, max(gate_db + 0.5, shared_db)))
+  (rms_from(heard, gate_db - 0.5), rms_from(heard, gate_db + 0.5))
+}
+
+fn expect_long_term(shown: F64?, powers: [F64], settings: Settings) {
+  if long_term(powers, settings) is some((low, high)) {
+    expect shown is some(level) and low * (1.0 - 1e-9) <= level <= high * (1.0 + 1e-9)
+  } else {
+    expect shown is none
+  }
 }
 
 // Any number of microseconds, up to the length of `samples`.
@@ -93,12 +98,7 @@ fn expect_agreement(seed: u32) {
     powers = levels.map(level => level * level)
     expect_follows(reading.bar, levels, settings.attack, settings.release, rate)
     expect_follows(reading.rms.powi(2), powers, settings.averaging, settings.averaging, rate)
-
-    if long_term(powers, settings) is some((low, high)) {
-      expect reading.long_term is some(level) and low * (1.0 - 1e-9) <= level <= high * (1.0 + 1e-9)
-    } else {
-      expect reading.long_term is none
-    }
+    expect_long_term(reading.long_term, powers, settings)
   }
 }
 
@@ -106,8 +106,22 @@ test "the averages agree with slow ones, at any rate and in any unit" (seed: u32
   expect_agreement(seed)
 }
 
-test "they agree when a gate of 110 dB reaches the shared bin" { expect_agreement(2_028_806_105) }
+test "they agree when the gate is 127 dB under the loudest" { expect_agreement(2_028_806_105) }
 test "they agree when the power falls by 100 dB in one sample" { expect_agreement(3_018_693_832) }
+
+test "a gate of any depth is judged to within 0.5 dB, over all of an F32's range" (seed: u32) {
+  var rng = random.new(seed)
+  gate_db = 1.0 + 1700.0 * rng.float().powi(2)
+  settings = Settings { sample_rate: 1000.0, stretch: 1ms, gate_db }
+
+  var meter = Meter.new(settings), powers = List<F64>()
+  for _ in 0..40 {
+    sample = F32(F64(10.0).pow(38.0 - 83.0 * rng.float()))
+    meter.feed([sample])
+    powers.push(magnitude(sample).powi(2))
+    expect_long_term(meter.reading(0).long_term, powers, settings)
+  }
+}
 
 // The highest that any one sample would show by itself, if it were held for exactly `hold` more,
 // and each one after those left `share_left` of it.
