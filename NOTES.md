@@ -18,7 +18,7 @@
 ## Other rules
 - The hold time and the length of a stretch are rounded up to whole samples.
 - Stretches follow one another from a channel's first sample, and don't overlap. So one that's partly a pause counts for less, and the unfinished one doesn't count yet.
-- Stretches that are more than 127 dB below the loudest share one bin, and are kept or left out together. That only shows if the gate falls that low. It's measured from the mean power, so a `gate_db` of 110 does if the mean is 18 dB under the loudest.
+- The gate is judged to within 0.5 dB for a channel's first 10^12 stretches, which is 12,000 years at 400 ms. A `gate_db` of infinity turns it off.
 - A run is counted as soon as it reaches `overload_run` samples, even if a clear came partway there. A change of sign doesn't end it.
 - The count of overloads stops at the largest Int, 2^63 - 1, and doesn't panic. At 48 kHz that takes 12 million years without a clear.
 - `feed_channel` doesn't change whose turn it is in `feed`.

@@ -36,7 +36,7 @@ demo/main.stet draws a meter for a motor that starts, snags and stops. Build it 
 
 Samples are `F32`s in any unit, and levels come back in that unit. Channels are numbered from 0, and naming one that the meter doesn't have is a panic. A NaN or an infinity is an overloaded sample, and the bar and the averages take it as silence.
 
-A channel takes under 5 KB however long it runs, and only `new` allocates. It doesn't limit `channels`, so check a number that comes from a file. A sample took about 10 ns on one x86-64 core, so an hour of 48 kHz stereo takes about 4 seconds.
+A channel takes under 5 KB however long it runs, plus 32 bytes for each dB of a finite `gate_db` above 10. Only `new` allocates. It doesn't limit `channels`, so check a number that comes from a file. A sample took about 10 ns on one x86-64 core, so an hour of 48 kHz stereo takes about 4 seconds.
 
 ## Readings and their settings
 `sample_rate`, in samples per second for each channel, has to be given, and `channels` is 1 unless you set it. The times marked * are time constants: how long a value takes to cover 63% of a step, where `0s` is at once.
@@ -48,7 +48,7 @@ A channel takes under 5 KB however long it runs, and only `new` allocates. It do
 | `peak` | The highest magnitude within the hold time, which then sinks. A hold may run over by 1/32, and is never short. | `peak_hold: 1.5s`, `peak_release: 500ms`\* |
 | `overloads` | The runs counted since the last clear. A run is `overload_run` or more samples in a row whose magnitude is at least `overload_level`. | `overload_level: 1.0`, `overload_run: 1` |
 | `is_latched` | Whether there's been an overload since the last clear. Light the lamp by this. | The same |
-| `long_term` | The rms of everything so far. It leaves out stretches at or below `noise_floor`, and then those more than `gate_db` under the mean power of the rest, judged to within 0.5 dB down to 127 dB below the loudest. It's none until a stretch counts. | `stretch: 400ms`, `gate_db: 10.0`, `noise_floor: 0.0` |
+| `long_term` | The rms of everything so far. It leaves out stretches at or below `noise_floor`, and then those more than `gate_db` under the mean power of the rest, judged to within 0.5 dB. It's none until a stretch counts. | `stretch: 400ms`, `gate_db: 10.0`, `noise_floor: 0.0` |
 
 - If you scale 16-bit audio by 1/32768, set `overload_level` to `32767.0 / 32768.0`, or positive clipping is missed.
 - If the source idles nearly all the time, set `noise_floor` above its idle level, or the idling becomes the long-term level.

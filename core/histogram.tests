@@ -1,7 +1,7 @@
 fn gated(powers: [F64], gate: F64) -> F64? {
-  var histogram = Histogram {}
+  var histogram = Histogram.new(gate)
   for power in powers { histogram.add(power) }
-  histogram.gated_mean(gate)
+  histogram.gated_mean()
 }
 
 expect gated([], 0.1) is none
@@ -16,6 +16,10 @@ test "a quiet power is left out, whether it comes before or after the loud ones"
 test "powers below the last bin are still counted" {
   expect gated([1e-300, 1e-200, 3.0], 0.0) == 1.0
   expect gated([3.0, 1e-200, 1e-300], 0.0) == 1.0
+
+  // They lower the mean enough to let 0.125 through the gate.
+  expect gated([1e-300, 1e-200, 3.875, 0.125], 0.1) == 2.0
+  expect gated([3.875, 0.125, 1e-200, 1e-300], 0.1) == 2.0
 }
 
 fn power_at(db: F64) -> F64 { F64(10.0).pow(db / 10.0) }
@@ -28,9 +32,27 @@ fn kept_around(gate_db: F64) -> F64 {
   (loud / mean).round()
 }
 
-test "powers are told apart down to 127 dB, and share a bin below that" {
-  expect kept_around(-127.0) == 2.0
-  expect kept_around(-127.5) == 3.0
+test "powers are told apart, however deep the gate" {
+  expect kept_around(each(-127.0, -127.5, -3000.0)) == 2.0
+}
+
+test "they're still told apart among 10^12 powers that pull the mean down" {
+  gate_db = each(0.0, -10.0, -10.3, -120.0)
+  loud_db = each(0.0, 0.25, 0.49)
+  var histogram = Histogram.new(power_at(gate_db))
+  histogram.add(power_at(loud_db))
+  for offset_db in [0.01, -0.5] {
+    histogram.add(power_at(loud_db - 120.0 + gate_db + offset_db))
+  }
+
+  histogram.bins[histogram.bins.size - 1].merge(Bin { count: 1e12 - 3.0, total: 1e-200 })
+  expect histogram.gated_mean() is some(mean) and (power_at(loud_db) / mean).round() == 2.0
+}
+
+test "the histogram is small, unless the gate is very deep" {
+  expect Histogram.new(0.1).bins.size == 262
+  expect Histogram.new(0.0).bins.size == 1
+  expect Histogram.new(5e-324).bins.size == 6709
 }
 
 expect gated([5e-324, 1e308], 0.1) == 1e308

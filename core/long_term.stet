@@ -7,15 +7,13 @@ pub type LongTerm {
   stretch: Size,
   // A stretch with no more power than this is silent.
   silent_power: F64,
-  // A stretch with less than this share of the mean power is quiet.
-  gate: F64,
   // How many samples the unfinished stretch has had, and the total of their powers.
   filled: Size = 0,
   total: F64 = 0.0,
   // Whether any of them was above the noise floor. If none was, rounding can still lift their mean
   // over it.
   has_signal: Bool = false,
-  finished: Histogram = Histogram.new(),
+  finished: Histogram,
 } where filled < stretch
   claim @silent_power >= 0.0
 
@@ -25,7 +23,7 @@ pub fn LongTerm.new(stretch: Size, noise_floor: F64, gate_db: F64) -> LongTerm {
   LongTerm {
     stretch,
     silent_power: noise_floor * noise_floor,
-    gate: F64(10.0).pow(-gate_db / 10.0),
+    finished: Histogram.new(F64(10.0).pow(-gate_db / 10.0)),
   }
 }
 
@@ -47,4 +45,4 @@ pub fn LongTerm.add(edit self, power: F64) {
 }
 
 // Returns none until a stretch that isn't silent has finished.
-pub fn LongTerm.power(self) -> F64? { @finished.gated_mean(@gate) }
+pub fn LongTerm.power(self) -> F64? { @finished.gated_mean() }
