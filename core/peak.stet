@@ -27,7 +27,7 @@ pub type Peak {
 } where span >= 1 and filled <= span and slots.size >= 1
   claim (@slots.size - 1) * @span >= @hold
   claim @filled >= 1 or @samples.size == 0
-  claim every slot in @slots { slot >= 0.0 }
+  claim every slot in @slots { 0.0 <= slot < F64.infinity() }
   claim every i, sample in @samples {
     k = slot_of(@samples.size - 1 - i, @filled, @span)
     if k < @slots.size and sample.is_finite() { @slots[k] >= F64(sample.abs()) }
@@ -50,10 +50,14 @@ pub fn Peak.add(edit self, sample: F32) {
     @filled = 0
   }
 
-  magnitude = F64(sample.abs())
-  if sample.is_finite() and magnitude > @slots[0] { @slots[0] = magnitude }
   if @infinite_for > 0 { @infinite_for -= 1 }
-  if sample.abs() == F32.infinity() { @infinite_for = @hold + 1 }
+
+  // A NaN fails this test, and so is ignored.
+  magnitude = F64(sample.abs())
+  if magnitude > @slots[0] {
+    if magnitude.is_finite() { @slots[0] = magnitude } else { @infinite_for = @hold + 1 }
+  }
+
   @filled += 1
   @sinking = approach(@sinking, 0.0, @fall)
   @samples = proof_only(@samples + [sample])
