@@ -36,7 +36,7 @@ demo/main.stet draws a meter for a motor that starts, snags and stops. Build it 
 
 Samples are `F32`s in any unit, and levels come back in that unit. Channels are numbered from 0, and naming one that the meter doesn't have is a panic. A NaN or an infinity is an overloaded sample, and the bar and the averages take it as silence.
 
-A channel takes under 5 KB however long it runs, plus 32 bytes for each dB of a finite `gate_db` above 10. Only `new` allocates. It doesn't limit `channels`, so check a number that comes from a file. A sample took about 10 ns on one x86-64 core, so an hour of 48 kHz stereo takes about 4 seconds.
+A channel takes about 5 KB however long it runs, plus 32 bytes for each dB of a finite `gate_db` above 10. Only `new` allocates. It doesn't limit `channels`, so check a number that comes from a file. A sample took about 13 ns on one x86-64 core, so an hour of 48 kHz stereo takes about 5 seconds.
 
 ## Readings and their settings
 `sample_rate`, in samples per second for each channel, has to be given, and `channels` is 1 unless you set it. The times marked * are time constants: how long a value takes to cover 63% of a step, where `0s` is at once.
@@ -52,6 +52,7 @@ A channel takes under 5 KB however long it runs, plus 32 bytes for each dB of a 
 
 - If you scale 16-bit audio by 1/32768, set `overload_level` to `32767.0 / 32768.0`, or positive clipping is missed.
 - If the source idles nearly all the time, set `noise_floor` above its idle level, or the idling becomes the long-term level.
+- One huge sample, such as a glitch 10,000 times the signal, can take over `long_term` for hours or for good. Only a new meter forgets it.
 - Samples are measured as they are, with no frequency weighting, offset removal or oversampling. So `long_term` isn't LUFS, and `peak` isn't a true peak.
 
 ## What's proved
@@ -64,12 +65,12 @@ These hold for any samples and settings.
 - A reading's count is exactly the number of runs that have reached `overload_run` since the last clear, up to the largest Int, where it stays. It's latched exactly if a sample since then was in a run that had reached that length, so only a clear opens it.
 - A NaN or an infinity does just what a 0 would to the bar and the averages, whatever follows it.
 
-The compiler also checks that feeding, reading and clearing never allocate.
+The compiler also checks that feeding, reading and clearing never allocate, except in a JavaScript build.
 
 **Checked at run time:** the channel that you name, unless your program proves that it's in range.
 
 **Only tested:**
 - The values of `bar`, `rms` and `long_term`, which are compared with a slow model at rates from 3 Hz to 2 MHz, and that they stay finite.
 - That the time constants and the stretches last as long as you set.
-- That a peak is no higher than it should be, that it's let go in time, and how it sinks.
+- That a peak is no higher than it should be, that it's let go in time, and how it sinks. These are compared with a slow model too.
 - The defaults, the example above, and `decibels`.

@@ -161,6 +161,17 @@ test "a noise floor leaves out idling, even when that's nearly all there is" {
   expect long_term(Settings { ..mono, noise_floor: 0.25 }, mostly_idle) == 2.0
 }
 
+test "one huge sample makes all the other stretches quiet" {
+  expect long_term(mono, [(10_000.0, 1), (0.5, 400_000)]) is some(level)
+    and level.is_near(500.0, 0.001)
+}
+
+test "a lone NaN isn't an overload if it takes a longer run" {
+  var meter = Meter.new(Settings { ..mono, overload_run: 2 })
+  meter.feed([0.5, F32.nan(), 0.5])
+  expect meter.reading(0) is Reading { overloads: 0, is_latched: false, .. }
+}
+
 test "a run that spans blocks is one overload, latched until its own channel is cleared" {
   var meter = Meter.new(Settings { ..mono, channels: 2, overload_level: 8.0, overload_run: 2 })
   for _ in 0..5 { meter.feed([7.0, -9.0]) }

@@ -13,7 +13,7 @@ pub data Reading {
   bar: F64,
   // The square root of the recent average power.
   rms: F64,
-  // The highest magnitude within the hold time, or an older peak that's still sinking toward it.
+  // The highest magnitude within the hold time, or an older peak that hasn't yet sunk below it.
   peak: F64,
   // The rms of all the finished stretches, apart from quiet ones. It's none until there's one above
   // the noise floor.

@@ -128,7 +128,7 @@ test "any steady level is silent at the noise floor, and heard just above it" (s
   expect meter.reading(0).long_term is some(level) and (level / F64(louder)).is_near(1.0, 1e-12)
 }
 
-test "no sample can jam a reading" (samples: List<F32>) {
+test "no sample can jam the bar, the rms or the peak" (samples: List<F32>) {
   var meter = Meter.new(Settings { sample_rate: 2.0 })
   meter.feed(samples)
   meter.feed([F32.max_value(), F32.infinity(), F32.nan()])
