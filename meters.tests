@@ -228,6 +228,11 @@ test "a setting that makes no sense is refused by name" {
   expect Meter.new(Settings { ..mono, gate_db: F64.nan() }) fails :gate_db
 }
 
+test "a channel count from a damaged header is refused by name" {
+  channels = each(0, 65_536, 1_000_000_000_000, Int.max_value())
+  expect Meter.new(Settings { ..mono, channels }) fails :channels
+}
+
 test "a hold or a stretch may last up to 2^56 samples" {
   longest = Settings { sample_rate: F64(1 << 56), peak_hold: 1s, stretch: 1s }
   expect Meter.new(longest) succeeds
