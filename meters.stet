@@ -21,6 +21,8 @@ pub type Meter {
   // The channel that the next interleaved sample belongs to.
   turn: Size = 0,
 } where turn < channels.size
+  // Running out of memory would stop the user's program, and `must not panic` doesn't cover that.
+  claim @channels.size <= 65_535
 
 pub fn Meter.new(settings: Settings) -> Meter fails InvalidSetting {
   claim succeeds == every setting: InvalidSetting { settings.meets(setting) }

@@ -25,6 +25,7 @@ pub type Peak {
   infinite_for: Int = 0,
   pub readonly samples: ProofOnly<List<F32>> = proof_only([]),
 } where span >= 1 and filled <= span and slots.size >= 1
+  claim @slots.size <= 65
   claim (@slots.size - 1) * @span >= @hold
   claim @filled >= 1 or @samples.size == 0
   claim every slot in @slots { 0.0 <= slot < F64.infinity() }

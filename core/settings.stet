@@ -83,7 +83,7 @@ internal fn Settings.samples_in(self, time: Duration) -> Size? {
 pub spec fn Settings.meets(self, setting: InvalidSetting) -> Bool {
   match setting {
     :sample_rate => 0.0 < @sample_rate < F64.infinity()
-    :channels => @channels >= 1
+    :channels => 1 <= @channels <= 65_535
     :attack => @attack >= 0s
     :release => @release >= 0s
     :averaging => @averaging >= 0s
