@@ -5,7 +5,6 @@
 - **What does a clear do in the middle of an overload?** For now it zeroes the count and opens the latch. If the run goes on, its next sample closes the latch again, so that a stalled motor can't look healthy, but the run isn't counted twice.
 - **What is a NaN or an infinite sample?** Refusing its block would make the readings depend on how the samples were divided. For now it's an overloaded sample, and the bar and the averages take it as silence. An infinity is held as a peak, and is dropped when its hold ends. If `overload_run` is above 1, a lone NaN goes unnoticed. The alternative is to latch at once.
 - **How much quieter is "far quieter than the rest"?** For now it's 10 dB under the mean power of all the stretches that aren't silent, as in broadcast loudness meters, and the user can change it. So quiet stretches do count once they're nearly all that there is: a motor that runs at 1 and idles at 0.1 reads 1 if it idles 8 times as long as it runs, and 0.32 at 10 times, unless `noise_floor` is set. The alternative is to measure from the loudest stretches, and then one knock could shut out the real signal.
-- **Should `channels` have a limit?** For now it has none, so 10^12 channels end the program with "out of memory". The alternative is to refuse more than some number, such as a WAV file's 65,535, which the spec doesn't give.
 
 ## Rules that must always hold
 1. My readings are identical however I divide the samples into blocks.
@@ -16,6 +15,7 @@
 6. The bar rises and falls at the speeds that I chose, and one bad sample can't jam it.
 7. One channel's samples never show on another channel.
 8. No sample can stop or hang my program.
+9. A channel count outside 1 to 65,535 is refused by name, and never stops my program.
 
 ## Other rules
 - The bar follows each sample's magnitude, so a wave's height on it depends on the attack and release. A sine of amplitude 1 reads 0.93 by default, 0.64 if the two are equal, and 0.21 if they're swapped.
@@ -26,3 +26,4 @@
 - A run is counted as soon as it reaches `overload_run` samples, even if a clear came partway there. A change of sign doesn't end it.
 - The count of overloads stops at the largest Int, 2^63 - 1, and doesn't panic. At 48 kHz that takes 12 million years without a clear.
 - `feed_channel` doesn't change whose turn it is in `feed`.
+- If `channels` and another setting are both bad, the refusal names `channels`.

@@ -36,10 +36,10 @@ demo/main.stet draws a meter for a motor that starts, snags and stops. Build it 
 
 Samples are `F32`s in any unit, and levels come back in that unit. Channels are numbered from 0, and naming one that the meter doesn't have is a panic. A NaN or an infinity is an overloaded sample, and the bar and the averages take it as silence.
 
-A channel takes about 5 KB however long it runs, plus 32 bytes for each dB of a finite `gate_db` above 10. Only `new` allocates. It doesn't limit `channels`, so check a number that comes from a file. A sample took about 13 ns on one x86-64 core, so an hour of 48 kHz stereo takes about 5 seconds.
+A channel takes about 5 KB however long it runs, plus 32 bytes for each dB of a finite `gate_db` above 10. Only `new` allocates. A sample took about 13 ns on one x86-64 core, so an hour of 48 kHz stereo takes about 5 seconds.
 
 ## Readings and their settings
-`sample_rate`, in samples per second for each channel, has to be given, and `channels` is 1 unless you set it. The times marked * are time constants: how long a value takes to cover 63% of a step, where `0s` is at once.
+`sample_rate`, in samples per second for each channel, has to be given. `channels` may be from 1 to 65,535, and is 1 unless you set it. The times marked * are time constants: how long a value takes to cover 63% of a step, where `0s` is at once.
 
 | Reading | What it shows | Settings and defaults |
 |-|-|-|
@@ -58,7 +58,7 @@ A channel takes about 5 KB however long it runs, plus 32 bytes for each dB of a 
 ## What's proved
 These hold for any samples and settings.
 - No call panics or loops forever, as long as you name a channel that the meter has, and `new` doesn't run out of memory. So a program that says `must not panic` can use the package.
-- `new` accepts exactly the settings that meet the requirements in core/settings.stet, and a refusal names one that doesn't.
+- `new` accepts exactly the settings that meet the requirements in core/settings.stet, and a refusal names one that doesn't. A channel count outside 1 to 65,535 is always refused as `channels`.
 - Cutting a block in two, anywhere, leaves the meter exactly the same, with `feed` and with `feed_channel` (laws.stet).
 - Each channel gets just its own samples, in order, and `feed` starts with channel 0. Feeding or clearing one channel leaves the others alone.
 - A reading's peak is never below the magnitude of a sample within the hold, apart from a NaN, which has none. The hold is `peak_hold` rounded up to whole samples, give or take one part in 10^14 for the floats' rounding.

@@ -27,6 +27,7 @@ pub type Meter {
 pub fn Meter.new(settings: Settings) -> Meter fails InvalidSetting {
   claim succeeds == every setting: InvalidSetting { settings.meets(setting) }
   claim if fails InvalidSetting(refused) { not settings.meets(refused) }
+  claim if not settings.meets(:channels) { fails InvalidSetting(:channels) }
   claim if succeeds {
     result.channel_count() == settings.channels and result.turn == 0
   }

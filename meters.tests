@@ -233,6 +233,16 @@ test "a channel count from a damaged header is refused by name" {
   expect Meter.new(Settings { ..mono, channels }) fails :channels
 }
 
+test "a bad channel count is named even if the rate is bad too" {
+  expect Meter.new(Settings { sample_rate: 0.0, channels: each(-1, 65_536) }) fails :channels
+}
+
+test "the last of 65,535 channels works like any other" {
+  var meter = Meter.new(Settings { ..mono, channels: 65_535 })
+  meter.feed_channel(65_534, [0.5; 400])
+  expect meter.reading(65_534).long_term == 0.5
+}
+
 test "a hold or a stretch may last up to 2^56 samples" {
   longest = Settings { sample_rate: F64(1 << 56), peak_hold: 1s, stretch: 1s }
   expect Meter.new(longest) succeeds
@@ -242,6 +252,7 @@ test "a hold or a stretch may last up to 2^56 samples" {
 
 expect Meter.new(Settings { ..mono, channels: 256 }).channel_count() == 256
 
+expect "{InvalidSetting.channels}" == "channels must be from 1 to 65535"
 expect "{InvalidSetting.attack}" == "attack must be at least 0s"
 expect "{InvalidSetting.noise_floor}" == "noise_floor must be finite and at least 0"
 

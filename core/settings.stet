@@ -1,5 +1,7 @@
 // What a user chooses about a meter, and which choices are refused.
 
+const max_channels = 65_535
+
 // A time constant is how long a reading takes to cover 63% of a step. With 0s it jumps at once.
 pub data Settings {
   // Samples per second, in each channel.
@@ -28,7 +30,7 @@ pub data Settings {
 // Names the setting that was refused.
 pub table InvalidSetting | requirement: Str {
   sample_rate            | "finite and above 0"
-  channels               | "at least 1"
+  channels               | "from 1 to {max_channels}"
   attack                 | "at least 0s"
   release                | "at least 0s"
   averaging              | "at least 0s"
@@ -47,8 +49,9 @@ InvalidSetting is Shown {
 
 // Checks all but `peak_hold` and `stretch`, which are checked as they're turned into samples.
 internal fn Settings.check(self) fails InvalidSetting {
+  // This comes first, so that a bad count is named even if the rest of its header is damaged too.
+  if not (1 <= @channels <= max_channels) { fail :channels }
   if not (@sample_rate.is_finite() and @sample_rate > 0.0) { fail :sample_rate }
-  if @channels < 1 { fail :channels }
   if @attack < 0s { fail :attack }
   if @release < 0s { fail :release }
   if @averaging < 0s { fail :averaging }
