@@ -1,10 +1,7 @@
 # Notes
 
 ## Open questions
-- **Should one huge sample take over the long-term level?** For now it does, since everything else is then far under the mean power. After one sample of 10,000, an hour of 0.5 at 1 kHz reads 500, and only a new meter forgets it. The alternatives are a call that restarts the level, or capping samples at `overload_level` in the average, which would understate a real surge.
-- **What does a clear do in the middle of an overload?** For now it zeroes the count and opens the latch. If the run goes on, its next sample closes the latch again, so that a stalled motor can't look healthy, but the run isn't counted twice.
-- **What is a NaN or an infinite sample?** Refusing its block would make the readings depend on how the samples were divided. For now it's an overloaded sample, and the bar and the averages take it as silence. An infinity is held as a peak, and is dropped when its hold ends. If `overload_run` is above 1, a lone NaN goes unnoticed. The alternative is to latch at once.
-- **How much quieter is "far quieter than the rest"?** For now it's 10 dB under the mean power of all the stretches that aren't silent, as in broadcast loudness meters, and the user can change it. So quiet stretches do count once they're nearly all that there is: a motor that runs at 1 and idles at 0.1 reads 1 if it idles 8 times as long as it runs, and 0.32 at 10 times, unless `noise_floor` is set. The alternative is to measure from the loudest stretches, and then one knock could shut out the real signal.
+None.
 
 ## Rules that must always hold
 1. My readings are identical however I divide the samples into blocks.
@@ -16,12 +13,15 @@
 7. One channel's samples never show on another channel.
 8. No sample can stop or hang my program.
 9. A channel count outside 1 to 65,535 is refused by name, and never stops my program.
+10. After I restart a channel, its long-term level is always exactly what a new meter with the same settings would show for only that channel's later samples.
+11. A restart changes no other reading, then or later.
 
 ## Other rules
 - The bar follows each sample's magnitude, so a wave's height on it depends on the attack and release. A sine of amplitude 1 reads 0.93 by default, 0.64 if the two are equal, and 0.21 if they're swapped.
 - `noise_floor` is an F64, and the F32 nearest to 0.1 is just above 0.1. To leave out idling at exactly some sample's level, give `F64(sample.abs())`.
 - The hold time and the length of a stretch are rounded up to whole samples.
-- Stretches follow one another from a channel's first sample, and don't overlap. So one that's partly a pause counts for less, and the unfinished one doesn't count yet.
+- Stretches follow one another from a channel's first sample, or its first since a restart, and don't overlap. So one that's partly a pause counts for less, and the unfinished one doesn't count yet.
+- "Far quieter" is more than `gate_db` under the mean power of the stretches that are above the noise floor. So a motor that runs at 1 and idles at 0.1 reads 1 if it idles 8 times as long as it runs, and 0.32 at 10 times, unless `noise_floor` is set.
 - The gate is judged to within 0.5 dB for a channel's first 10^12 stretches, which is 12,000 years at 400 ms. A `gate_db` of infinity turns it off.
 - A run is counted as soon as it reaches `overload_run` samples, even if a clear came partway there. A change of sign doesn't end it.
 - The count of overloads stops at the largest Int, 2^63 - 1, and doesn't panic. At 48 kHz that takes 12 million years without a clear.
