@@ -34,7 +34,7 @@ demo/main.stet draws a meter for a motor that starts, snags and stops. Build it 
 | `clear_overloads(channel)` | Zeroes the count and opens the latch. A run that carries on closes the latch again, but isn't counted twice. |
 | `decibels(level, reference = 1.0)` | Converts a level to dB. Silence is minus infinity. |
 
-Samples are `F32`s in any unit, and levels come back in that unit. Channels are numbered from 0, and naming one that the meter doesn't have is a panic. A NaN or an infinity is an overloaded sample, and the bar and the averages take it as silence.
+Samples are `F32`s in any unit, and levels come back in that unit. Channels are numbered from 0, and naming one that the meter doesn't have is a panic. A NaN or an infinity is one overloaded sample like any other, so a lone one doesn't latch if `overload_run` is above 1. The bar and the averages take it as silence.
 
 A channel takes about 5 KB however long it runs, plus 32 bytes for each dB of a finite `gate_db` above 10. Only `new` allocates. A sample took about 13 ns on one x86-64 core, so an hour of 48 kHz stereo takes about 5 seconds.
 

@@ -172,6 +172,16 @@ test "a lone NaN isn't an overload if it takes a longer run" {
   expect meter.reading(0) is Reading { overloads: 0, is_latched: false, .. }
 }
 
+test "a sample that isn't finite counts toward a run like any other overloaded one" {
+  bad = each(F32.nan(), F32.infinity(), -F32.infinity())
+  var meter = Meter.new(Settings { ..mono, overload_run: 3 })
+  meter.feed([bad, 0.0])
+  expect meter.reading(0) is Reading { overloads: 0, is_latched: false, .. }
+
+  meter.feed([2.0, bad, 2.0])
+  expect meter.reading(0) is Reading { overloads: 1, is_latched: true, .. }
+}
+
 test "a run that spans blocks is one overload, latched until its own channel is cleared" {
   var meter = Meter.new(Settings { ..mono, channels: 2, overload_level: 8.0, overload_run: 2 })
   for _ in 0..5 { meter.feed([7.0, -9.0]) }
