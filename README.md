@@ -32,6 +32,7 @@ demo/main.stet draws a meter for a motor that starts, snags and stops. Build it 
 | `feed_channel(channel, block)` | Takes samples for one channel. |
 | `reading(channel)` | Returns a `Reading`, and changes nothing. |
 | `clear_overloads(channel)` | Zeroes the count and opens the latch. A run that carries on closes the latch again, but isn't counted twice. |
+| `restart_long_term(channel)` | Forgets all that `long_term` has taken in, including the unfinished stretch, and changes nothing else. The channel's next sample begins a new stretch. Call it at any time, such as before the next take or shift. |
 | `decibels(level, reference = 1.0)` | Converts a level to dB. Silence is minus infinity. |
 
 Samples are `F32`s in any unit, and levels come back in that unit. Channels are numbered from 0, and naming one that the meter doesn't have is a panic. A NaN or an infinity is one overloaded sample like any other, so a lone one doesn't latch if `overload_run` is above 1. The bar and the averages take it as silence.
@@ -48,11 +49,11 @@ A channel takes about 5 KB however long it runs, plus 32 bytes for each dB of a 
 | `peak` | The highest magnitude within the hold time, which then sinks. A hold may run over by 1/32, and is never short. | `peak_hold: 1.5s`, `peak_release: 500ms`\* |
 | `overloads` | The runs counted since the last clear. A run is `overload_run` or more samples in a row whose magnitude is at least `overload_level`. | `overload_level: 1.0`, `overload_run: 1` |
 | `is_latched` | Whether there's been an overload since the last clear. Light the lamp by this. | The same |
-| `long_term` | The rms of everything so far. It leaves out stretches at or below `noise_floor`, and then those more than `gate_db` under the mean power of the rest, judged to within 0.5 dB. It's none until a stretch counts. | `stretch: 400ms`, `gate_db: 10.0`, `noise_floor: 0.0` |
+| `long_term` | The rms of everything since the meter was made or the channel was restarted. It leaves out stretches at or below `noise_floor`, and then those more than `gate_db` under the mean power of the rest, judged to within 0.5 dB. It's none until a stretch counts. | `stretch: 400ms`, `gate_db: 10.0`, `noise_floor: 0.0` |
 
 - If you scale 16-bit audio by 1/32768, set `overload_level` to `32767.0 / 32768.0`, or positive clipping is missed.
 - If the source idles nearly all the time, set `noise_floor` above its idle level, or the idling becomes the long-term level.
-- One huge sample, such as a glitch 10,000 times the signal, can take over `long_term` for hours or for good. Only a new meter forgets it.
+- Samples aren't capped, so a real surge counts in full. One huge sample, such as a glitch 10,000 times the signal, can take over `long_term` until you call `restart_long_term`.
 - Samples are measured as they are, with no frequency weighting, offset removal or oversampling. So `long_term` isn't LUFS, and `peak` isn't a true peak.
 
 ## What's proved

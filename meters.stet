@@ -90,6 +90,17 @@ pub fn Meter.clear_overloads(edit self, channel: Int) {
   @channels[channel].clear_overloads()
 }
 
+// Forgets all that a channel's long-term level has taken in, and changes nothing else. The
+// channel's next sample begins a new stretch.
+pub fn Meter.restart_long_term(edit self, channel: Int) {
+  require 0 <= channel < @channel_count()
+
+  claim never allocates
+  claim only_changed(channel, old self, self)
+
+  @channels[channel].restart_long_term()
+}
+
 // Returns how many decibels a level is above `reference`. Silence is minus infinity.
 pub fn decibels(level: F64, reference: F64 = 1.0) -> F64 { 20.0 * (level / reference).log10() }
 

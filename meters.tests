@@ -166,6 +166,80 @@ test "one huge sample makes all the other stretches quiet" {
     and level.is_near(500.0, 0.001)
 }
 
+// Feeds a steady level for one stretch, which has to be the first that counts.
+fn expect_first_stretch(edit meter: Meter, level: F32) {
+  meter.feed([level; 399])
+  expect meter.reading(0).long_term is none
+
+  meter.feed([level])
+  expect meter.reading(0).long_term == F64(level)
+}
+
+test "a restart forgets a huge sample, and keeps the other readings" {
+  var meter = Meter.new(mono)
+  meter.feed([10_000.0])
+  meter.feed([0.5; 999])
+  before = meter.reading(0)
+  expect before.long_term is some(level) and level.is_near(500.00025, 1e-6)
+
+  meter.restart_long_term(0)
+  expect meter.reading(0)
+    == Reading { ..before, long_term: none, peak: 10_000.0, overloads: 1, is_latched: true }
+
+  expect_first_stretch(edit meter, 0.5)
+}
+
+test "a restart forgets the unfinished stretch" {
+  var meter = Meter.new(mono)
+  meter.feed([0.5; 450])
+  meter.feed([10_000.0])
+  meter.restart_long_term(0)
+  expect_first_stretch(edit meter, 0.25)
+}
+
+test "after a restart the gate works on levels far below the old ones" {
+  var meter = Meter.new(mono)
+  meter.feed([1e30; 400])
+  meter.restart_long_term(0)
+  meter.feed([0.5; 400])
+  meter.feed([0.0625; 400])
+  expect meter.reading(0).long_term == 0.5
+}
+
+test "a restart leaves the other channels and the turn alone" {
+  var meter = Meter.new(Settings { ..mono, channels: 2 })
+  for _ in 0..399 { meter.feed([0.5, 0.25]) }
+  meter.feed([0.5])
+  meter.restart_long_term(0)
+  meter.feed([0.25])
+  expect meter.reading(0).long_term is none
+  expect meter.reading(1).long_term == 0.25
+}
+
+test "a run of overloads carries on through a restart" {
+  var meter = Meter.new(Settings { ..mono, overload_run: 3 })
+  meter.feed([2.0, 2.0])
+  meter.restart_long_term(0)
+  meter.feed([2.0])
+  expect meter.reading(0) is Reading { overloads: 1, is_latched: true, .. }
+
+  meter.restart_long_term(0)
+  meter.feed([2.0; 5])
+  expect meter.reading(0) is Reading { overloads: 1, is_latched: true, .. }
+}
+
+test "a new meter can be restarted twice, and a clear isn't a restart" {
+  var meter = Meter.new(Settings { ..mono, noise_floor: 0.125 })
+  meter.restart_long_term(0)
+  meter.restart_long_term(0)
+  meter.feed([0.125; 400])
+  expect meter.reading(0).long_term is none
+  expect_first_stretch(edit meter, 0.25)
+
+  meter.clear_overloads(0)
+  expect meter.reading(0).long_term == 0.25
+}
+
 test "a lone NaN isn't an overload if it takes a longer run" {
   var meter = Meter.new(Settings { ..mono, overload_run: 2 })
   meter.feed([0.5, F32.nan(), 0.5])
@@ -251,6 +325,9 @@ test "the last of 65,535 channels works like any other" {
   var meter = Meter.new(Settings { ..mono, channels: 65_535 })
   meter.feed_channel(65_534, [0.5; 400])
   expect meter.reading(65_534).long_term == 0.5
+
+  meter.restart_long_term(65_534)
+  expect meter.reading(65_534).long_term is none
 }
 
 test "a hold or a stretch may last up to 2^56 samples" {

@@ -15,8 +15,8 @@ pub data Reading {
   rms: F64,
   // The highest magnitude within the hold time, or an older peak that hasn't yet sunk below it.
   peak: F64,
-  // The rms of all the finished stretches, apart from quiet ones. It's none until there's one above
-  // the noise floor.
+  // The rms of the finished stretches since the last restart, apart from quiet ones. It's none
+  // until there's one above the noise floor.
   long_term: F64?,
   // How many runs of overloaded samples have been counted since the last clear.
   overloads: Int,
@@ -72,6 +72,8 @@ pub fn Channel.clear_overloads(edit self) {
 
   @overloads.clear()
 }
+
+pub fn Channel.restart_long_term(edit self) { @long_term.restart() }
 
 pub fn Channel.reading(self) -> Reading {
   Reading {

@@ -49,6 +49,12 @@ pub fn Histogram.add(edit self, power: F64) {
   @bins[@bin_at(@top - step)].merge(Bin { count: 1.0, total: power })
 }
 
+// Forgets every power, and keeps the gate.
+pub fn Histogram.clear(edit self) {
+  @top = -F64.infinity()
+  @bins.fill(Bin {})
+}
+
 // A level in whole bin widths above a power of 1.
 fn step_of(power: F64) -> F64 { (10.0 * power.log10() / bin_width_db).floor() }
 

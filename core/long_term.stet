@@ -1,4 +1,4 @@
-// The average power of everything so far, apart from silent and quiet stretches.
+// The average power of everything since the last restart, apart from silent and quiet stretches.
 
 import ./histogram { Histogram }
 
@@ -39,6 +39,16 @@ pub fn LongTerm.add(edit self, power: F64) {
   // Silence stays out of the histogram, where it would lower the gate for everything else.
   mean = @total / F64(@stretch)
   if @has_signal and mean > @silent_power { @finished.add(mean) }
+  @start_stretch()
+}
+
+// Forgets every sample, including those of the unfinished stretch.
+pub fn LongTerm.restart(edit self) {
+  @finished.clear()
+  @start_stretch()
+}
+
+fn LongTerm.start_stretch(edit self) {
   @filled = 0
   @total = 0.0
   @has_signal = false
