@@ -123,6 +123,27 @@ test "a gate of any depth is judged to within 0.5 dB, over all of an F32's range
   }
 }
 
+test "the long-term level agrees with a slow one that forgets at each restart" (seed: u32) {
+  var rng = random.new(seed)
+  unit = F64(10.0).powi(rng.below(41) - 30)
+  settings = any_settings(edit rng, unit)
+
+  var meter = Meter.new(settings)
+  for _ in 0..4 {
+    // One take may be louder than the next by more than the histogram's whole range.
+    gain = F64(10.0).powi(rng.below(21))
+    var powers = List<F64>()
+    for _ in 0..rng.below(12) {
+      block = any_block(edit rng, unit * gain)
+      meter.feed(block)
+      powers += block.map(sample => magnitude(sample).powi(2))
+      expect_long_term(meter.reading(0).long_term, powers, settings)
+    }
+
+    meter.restart_long_term(0)
+  }
+}
+
 // The highest that any one sample would show by itself, if it were held for exactly `hold` more,
 // and each one after those left `share_left` of it.
 fn ideal_peak(samples: [F32], hold: Int, share_left: F64) -> F64 {

@@ -110,6 +110,35 @@ test "each run is counted once and stays latched, wherever the clears fall" (see
     == runs.count(run => run.size >= settings.overload_run)
 }
 
+test "a restart gives a new meter's long-term level, and changes no other reading" (seed: u32) {
+  var rng = random.new(seed)
+  settings = any_settings(edit rng)
+  channel = rng.below(settings.channels)
+
+  // `fresh` gets only the channel's samples since its last restart.
+  var meter = Meter.new(settings), never_restarted = Meter.new(settings)
+  var fresh = Meter.new(settings), dealt = 0
+  for block in any_blocks(edit rng, any_signal(edit rng, 1500)) {
+    if rng.below(3) == 0 {
+      meter.restart_long_term(channel)
+      fresh = Meter.new(settings)
+    }
+
+    meter.feed(block)
+    never_restarted.feed(block)
+    for sample in block {
+      if dealt % settings.channels == channel { fresh.feed_channel(0, [sample]) }
+      dealt += 1
+    }
+
+    for other in 0..settings.channels {
+      var expected = never_restarted.reading(other)
+      if other == channel { expected.long_term = fresh.reading(0).long_term }
+      expect meter.reading(other) == expected
+    }
+  }
+}
+
 test "any steady level is silent at the noise floor, and heard just above it" (seed: u32) {
   // Random bits give powers that round as they're added, which a generated F32's seldom do.
   var rng = random.new(seed)
