@@ -65,8 +65,10 @@ These hold for any samples and settings.
 - A reading's peak is never below the magnitude of a sample within the hold, apart from a NaN, which has none. The hold is `peak_hold` rounded up to whole samples, give or take one part in 10^14 for the floats' rounding.
 - A reading's count is exactly the number of runs that have reached `overload_run` since the last clear, up to the largest Int, where it stays. It's latched exactly if a sample since then was in a run that had reached that length, so only a clear opens it.
 - A NaN or an infinity does just what a 0 would to the bar and the averages, whatever follows it.
+- A restart makes `long_term` none. Whatever calls came before or follow, it's then exactly what a new meter with the same settings would show for only that channel's later samples (restart_laws.stet).
+- A restart changes no other reading on any channel, then or after any later calls.
 
-The compiler also checks that feeding, reading and clearing never allocate, except in a JavaScript build.
+The compiler also checks that feeding, reading, clearing and restarting never allocate, except in a JavaScript build.
 
 **Checked at run time:** the channel that you name, unless your program proves that it's in range.
 

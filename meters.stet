@@ -6,7 +6,7 @@ pub module
 must not panic
 must terminate
 
-part laws
+part laws, restart_laws
 
 import ./core/channel as channels { Channel }
 import ./core/settings as options
@@ -96,6 +96,8 @@ pub fn Meter.restart_long_term(edit self, channel: Int) {
   require 0 <= channel < @channel_count()
 
   claim never allocates
+  claim @reading(channel).long_term is none
+  claim @channels[channel].is_restarted_from((old @channels)[channel])
   claim only_changed(channel, old self, self)
 
   @channels[channel].restart_long_term()

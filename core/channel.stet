@@ -102,6 +102,7 @@ pub spec fn Channel.is_shown_by(self, reading: Reading) -> Bool {
 
 pub spec fn Channel.is_new_from(self, settings: Settings) -> Bool {
   @received().size == 0
+    and @has_empty_long_term()
     and is_rounded_up(@peak.hold, settings.peak_hold, settings.sample_rate)
     and @overloads.level == settings.overload_level
     and @overloads.shortest_run == settings.overload_run
@@ -115,6 +116,25 @@ pub spec fn Channel.is_cleared_from(self, before: Channel) -> Bool {
     and identical(@peak, before.peak)
 }
 
+// Whether this is `before` with its long-term level restarted, and nothing else changed.
+pub spec fn Channel.is_restarted_from(self, before: Channel) -> Bool {
+  @has_empty_long_term() and @has_rules_of(before) and @has_the_rest_of(before)
+}
+
+pub spec fn Channel.has_empty_long_term(self) -> Bool { @long_term.is_empty() }
+
+pub spec fn Channel.has_long_term_of(self, other: Channel) -> Bool {
+  identical(@long_term, other.long_term)
+}
+
+// Whether the two are the same apart from their long-term levels.
+pub spec fn Channel.has_the_rest_of(self, other: Channel) -> Bool {
+  identical(
+    (@bar, @power, @peak, @overloads),
+    (other.bar, other.power, other.peak, other.overloads),
+  )
+}
+
 pub spec fn Channel.has_averages_of(self, other: Channel) -> Bool {
   identical((@bar, @power, @long_term), (other.bar, other.power, other.long_term))
 }
@@ -123,6 +143,7 @@ spec fn Channel.has_rules_of(self, other: Channel) -> Bool {
   @peak.hold == other.peak.hold
     and identical(@overloads.level, other.overloads.level)
     and @overloads.shortest_run == other.overloads.shortest_run
+    and @long_term.has_rules_of(other.long_term)
 }
 
 // What the channel becomes if it's given these samples one at a time.

@@ -79,8 +79,15 @@ fn Histogram.raise_top(edit self, top: F64) {
 // Returns the mean of the powers that are at least `gate` times the mean of them all, or none if
 // there are no powers. The powers in one bin are kept or left out together, by their mean.
 pub fn Histogram.gated_mean(self) -> F64? {
+  claim if @is_empty() { result is none }
+
   var all = Bin {}
-  for bin in @bins { all.merge(bin) }
+  for bin in @bins {
+    invariant if @is_empty() { all.count == 0.0 }
+
+    all.merge(bin)
+  }
+
   threshold = @gate * (try all.mean())
 
   // The loudest bin isn't judged, since rounding could put even that one under a gate of 1.
@@ -90,4 +97,14 @@ pub fn Histogram.gated_mean(self) -> F64? {
   }
 
   kept.mean()
+}
+
+// The claims on a restart are written in terms of these definitions.
+
+pub spec fn Histogram.is_empty(self) -> Bool {
+  @top == -F64.infinity() and every bin in @bins { identical(bin, Bin {}) }
+}
+
+pub spec fn Histogram.has_rules_of(self, other: Histogram) -> Bool {
+  identical(@gate, other.gate) and @bins.size == other.bins.size
 }

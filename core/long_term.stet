@@ -56,3 +56,15 @@ fn LongTerm.start_stretch(edit self) {
 
 // Returns none until a stretch that isn't silent has finished.
 pub fn LongTerm.power(self) -> F64? { @finished.gated_mean() }
+
+// The claims on a restart are written in terms of these definitions.
+
+pub spec fn LongTerm.is_empty(self) -> Bool {
+  @filled == 0 and identical(@total, 0.0) and not @has_signal and @finished.is_empty()
+}
+
+pub spec fn LongTerm.has_rules_of(self, other: LongTerm) -> Bool {
+  @stretch == other.stretch
+    and identical(@silent_power, other.silent_power)
+    and @finished.has_rules_of(other.finished)
+}

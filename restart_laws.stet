@@ -1,0 +1,118 @@
+// What a restart does, whatever calls come before and after it. Nothing here is compiled.
+
+part of meters
+
+// The calls that change a meter.
+type Call =
+  | feed(List<F32>)
+  | feed_channel(Size, List<F32>)
+  | clear_overloads(Size)
+  | restart_long_term(Size)
+
+// A channel's long-term level is a new meter's, for just its own samples since its last restart.
+pub proof fn restart_forgets(settings: Settings, calls: [Call], channel: Size) {
+  require channel < settings.channels
+
+  claim if Meter.new(settings) returns fresh {
+    identical(
+      fresh.after(calls).reading(channel).long_term,
+      fresh.channels[channel].after(since_restart(fresh, calls, channel)).reading().long_term,
+    )
+  }
+
+  if Meter.new(settings) returns fresh { long_term_starts_over(fresh, calls, channel) }
+}
+
+// Every other reading is what it would have been without the restart.
+pub proof fn restart_keeps_the_rest(meter: Meter, channel: Size, later: [Call], shown: Size) {
+  require shown < meter.channel_count()
+
+  spec reading = called(meter, :restart_long_term(channel)).after(later).reading(shown)
+  spec usual = meter.after(later).reading(shown)
+
+  claim identical(reading, Reading { ..usual, long_term: reading.long_term })
+  claim shown == channel or identical(reading, usual)
+
+  restart_stays_apart(meter, channel, later, shown)
+}
+
+// What the meter becomes if these calls are made in order.
+spec fn Meter.after(self, calls: [Call]) -> Meter {
+  claim result.channels.size == @channels.size
+
+  last = calls.last() else return self
+  called(@after(calls[..calls.size - 1]), last)
+}
+
+// Lets a claim make a call. One that names a missing channel would panic, so it's left out.
+fn called(take meter: Meter, call: Call) -> Meter {
+  count = meter.channel_count()
+  match call {
+    :feed(block) => meter.feed(block)
+    :feed_channel(channel, block) => if channel < count { meter.feed_channel(channel, block) }
+    :clear_overloads(channel) => if channel < count { meter.clear_overloads(channel) }
+    :restart_long_term(channel) => if channel < count { meter.restart_long_term(channel) }
+  }
+
+  meter
+}
+
+// The samples that `calls` give a channel after the last of them that restarts it.
+spec fn since_restart(meter: Meter, calls: [Call], channel: Size) -> [F32] {
+  last = calls.last() else return []
+  earlier = calls[..calls.size - 1]
+  samples = since_restart(meter, earlier, channel)
+  match last {
+    :feed(block) =>
+      samples + samples_of(channel, block, meter.after(earlier).turn, meter.channels.size)
+    :feed_channel(named, block) if named == channel => samples + block
+    :restart_long_term(named) if named == channel => []
+    else => samples
+  }
+}
+
+proof fn long_term_starts_over(fresh: Meter, calls: [Call], channel: Size) {
+  require channel < fresh.channels.size, fresh.channels[channel].has_empty_long_term()
+
+  spec start = fresh.channels[channel]
+
+  claim fresh.after(calls).channels[channel]
+    .has_long_term_of(start.after(since_restart(fresh, calls, channel)))
+
+  if calls.last() is some(last) {
+    earlier = calls[..calls.size - 1]
+    long_term_starts_over(fresh, earlier, channel)
+    before = fresh.after(earlier)
+    samples = since_restart(fresh, earlier, channel)
+    added = since_restart(before, [last], channel)
+    channel_resumes(start, samples, added)
+    readings_stay_apart(before.channels[channel], start.after(samples), added)
+  }
+}
+
+proof fn restart_stays_apart(meter: Meter, channel: Size, later: [Call], shown: Size) {
+  require shown < meter.channels.size
+
+  spec restarted = called(meter, :restart_long_term(channel))
+
+  claim restarted.after(later).turn == meter.after(later).turn
+  claim restarted.after(later).channels[shown].has_the_rest_of(meter.after(later).channels[shown])
+  claim shown == channel
+    or identical(restarted.after(later).channels[shown], meter.after(later).channels[shown])
+
+  if later.last() is some(last) {
+    earlier = later[..later.size - 1]
+    restart_stays_apart(meter, channel, earlier, shown)
+    before = meter.after(earlier)
+    added = since_restart(before, [last], shown)
+    readings_stay_apart(restarted.after(earlier).channels[shown], before.channels[shown], added)
+  }
+}
+
+// The long-term level and the other readings don't affect each other.
+proof fn readings_stay_apart(one: Channel, other: Channel, samples: [F32]) {
+  claim if one.has_long_term_of(other) { one.after(samples).has_long_term_of(other.after(samples)) }
+  claim if one.has_the_rest_of(other) { one.after(samples).has_the_rest_of(other.after(samples)) }
+
+  if samples.size > 0 { readings_stay_apart(one, other, samples[..samples.size - 1]) }
+}
