@@ -82,12 +82,7 @@ pub fn Histogram.gated_mean(self) -> F64? {
   claim if @is_empty() { result is none }
 
   var all = Bin {}
-  for bin in @bins {
-    invariant if @is_empty() { all.count == 0.0 }
-
-    all.merge(bin)
-  }
-
+  for bin in @bins { all.merge(bin) }
   threshold = @gate * (try all.mean())
 
   // The loudest bin isn't judged, since rounding could put even that one under a gate of 1.
