@@ -37,7 +37,7 @@ demo/main.stet draws a meter for a motor that starts, snags and stops. Build it 
 
 Samples are `F32`s in any unit, and levels come back in that unit. Channels are numbered from 0, and naming one that the meter doesn't have is a panic. A NaN or an infinity is one overloaded sample like any other, so a lone one doesn't latch if `overload_run` is above 1. The bar and the averages take it as silence.
 
-A channel takes about 5 KB however long it runs, plus 32 bytes for each dB of a finite `gate_db` above 10. Only `new` allocates. A sample took about 13 ns on one x86-64 core, so an hour of 48 kHz stereo takes about 5 seconds.
+A channel takes about 5 KB however long it runs, plus 32 bytes for each dB of a finite `gate_db` above 10. So 65,535 channels take about 330 MB by default. Only `new` allocates. A sample took about 13 ns on one x86-64 core, so an hour of 48 kHz stereo takes about 5 seconds.
 
 ## Readings and their settings
 `sample_rate`, in samples per second for each channel, has to be given. `channels` may be from 1 to 65,535, and is 1 unless you set it. The times marked * are time constants: how long a value takes to cover 63% of a step, where `0s` is at once.
