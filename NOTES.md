@@ -32,4 +32,4 @@ None.
 - Only samples move time on, so a channel's last event may never be over if I stop feeding it.
 - `feed_channel` doesn't change whose turn it is in `feed`.
 - If `channels` and another setting are both bad, the refusal names `channels`.
-- `event_gap` and `events_kept` are named in a refusal only if all the other settings are good.
+- A refusal names `event_gap` only if all the other settings are good.

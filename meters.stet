@@ -9,11 +9,13 @@ must terminate
 part laws, restart_laws
 
 import ./core/channel as channels { Channel }
+import ./core/events
 import ./core/settings as options
 
 pub type Settings = options.Settings
 pub type InvalidSetting = options.InvalidSetting
 pub type Reading = channels.Reading
+pub type Event = events.Event
 
 // Measures one or more channels, which are numbered from 0. Only `new` allocates memory.
 pub type Meter {
@@ -75,6 +77,24 @@ pub fn Meter.reading(self, channel: Int) -> Reading {
   claim @channels[channel].is_shown_by(result)
 
   @channels[channel].reading()
+}
+
+// Returns how many events a channel has ever had. They're numbered from 0.
+pub fn Meter.event_count(self, channel: Int) -> Int {
+  require 0 <= channel < @channel_count()
+
+  claim never allocates
+
+  @channels[channel].event_count()
+}
+
+// Returns one of a channel's latest `events_kept` events, or none for any other number.
+pub fn Meter.event(self, channel: Int, number: Int) -> Event? {
+  require 0 <= channel < @channel_count()
+
+  claim never allocates
+
+  @channels[channel].event(number)
 }
 
 // Zeroes a channel's count of overloads, and opens its latch. A run that carries on closes the

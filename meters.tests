@@ -283,6 +283,8 @@ test "the defaults are those in README.md" {
     stretch: 400ms,
     noise_floor: 0.0,
     gate_db: 10.0,
+    event_gap: 100ms,
+    events_kept: 16,
   }
 }
 
@@ -310,6 +312,13 @@ test "a setting that makes no sense is refused by name" {
   expect Meter.new(Settings { ..mono, gate_db: -10.0 }) fails :gate_db
   expect Meter.new(Settings { ..mono, gate_db: -1e-9 }) fails :gate_db
   expect Meter.new(Settings { ..mono, gate_db: F64.nan() }) fails :gate_db
+  expect Meter.new(Settings { ..mono, event_gap: each(-1us, -1ms) }) fails :event_gap
+}
+
+test "a log may keep from 1 to 256 events" {
+  expect Meter.new(Settings { ..mono, events_kept: each(1, 256) }) succeeds
+  events_kept = each(-1, 0, 257, Int.max_value())
+  expect Meter.new(Settings { ..mono, events_kept }) fails :events_kept
 }
 
 test "a channel count from a damaged header is refused by name" {
@@ -330,11 +339,13 @@ test "the last of 65,535 channels works like any other" {
   expect meter.reading(65_534).long_term is none
 }
 
-test "a hold or a stretch may last up to 2^56 samples" {
+test "a hold, a stretch or a gap may last up to 2^56 samples" {
   longest = Settings { sample_rate: F64(1 << 56), peak_hold: 1s, stretch: 1s }
   expect Meter.new(longest) succeeds
   expect Meter.new(Settings { ..longest, peak_hold: 1s + 1us }) fails :peak_hold
   expect Meter.new(Settings { ..longest, stretch: 1s + 1us }) fails :stretch
+  expect Meter.new(Settings { ..longest, event_gap: 1s }) succeeds
+  expect Meter.new(Settings { ..longest, event_gap: 1s + 1us }) fails :event_gap
 }
 
 expect Meter.new(Settings { ..mono, channels: 256 }).channel_count() == 256
@@ -342,6 +353,8 @@ expect Meter.new(Settings { ..mono, channels: 256 }).channel_count() == 256
 expect "{InvalidSetting.channels}" == "channels must be from 1 to 65535"
 expect "{InvalidSetting.attack}" == "attack must be at least 0s"
 expect "{InvalidSetting.noise_floor}" == "noise_floor must be finite and at least 0"
+expect "{InvalidSetting.event_gap}" == "event_gap must be at least 0s, and at most 2^56 samples"
+expect "{InvalidSetting.events_kept}" == "events_kept must be from 1 to 256"
 
 expect decibels(1.0) == 0.0
 expect decibels(0.5).is_near(-6.0206, 1e-4)

@@ -1,4 +1,6 @@
-// Counts runs of overloaded samples, and latches them until they're cleared.
+// Counts runs of overloaded samples, latches them until they're cleared, and logs them as events.
+
+import ./events { Event, EventLog, SampleNumber }
 
 pub type Overloads {
   pub readonly level: F32,
@@ -6,6 +8,12 @@ pub type Overloads {
   pub readonly shortest_run: Int,
   // The length of the current run, up to `shortest_run`.
   run: Int = 0,
+  // The numbers of the next sample and of the current run's first. Between runs they're the same.
+  position: SampleNumber = 0,
+  run_start: SampleNumber = 0,
+  // The highest magnitude in the current run.
+  run_peak: F32 = 0.0,
+  pub readonly log: EventLog,
   pub readonly count: Int = 0,
   pub readonly is_latched: Bool = false,
   pub readonly history: ProofOnly<History> = proof_only(History { samples: [], cleared_at: 0 }),
@@ -14,10 +22,10 @@ pub type Overloads {
   claim @run == min(run_length(@history.samples, @level), @shortest_run)
   claim matches_history(@count, @is_latched, @history, @level, @shortest_run)
 
-pub fn Overloads.new(level: F32, shortest_run: Int) -> Overloads {
+pub fn Overloads.new(level: F32, shortest_run: Int, take log: EventLog) -> Overloads {
   require shortest_run >= 1
 
-  Overloads { level, shortest_run }
+  Overloads { level, shortest_run, log }
 }
 
 pub fn Overloads.add(edit self, sample: F32) {
@@ -28,14 +36,28 @@ pub fn Overloads.add(edit self, sample: F32) {
 
   @history = proof_only(History { ..@history, samples: @history.samples + [sample] })
 
+  // Sample numbers stop at the largest Int, since an Event can't show more and this mustn't panic.
+  @position = @position.saturating_add(1)
+
   // A NaN fails this test, and so is overloaded.
   if sample.abs() < @level {
     @run = 0
+    @run_start = @position
+    @run_peak = 0.0
     return
   }
 
-  // The count stops at the largest Int, which takes 2^64 samples to reach.
-  if @run == @shortest_run - 1 { @count = @count.saturating_add(1) }
+  // A NaN fails this one too, and so has no magnitude.
+  if sample.abs() > @run_peak { @run_peak = sample.abs() }
+
+  if @run == @shortest_run {
+    @log.extend_run(@position, @run_peak)
+  } else if @run == @shortest_run - 1 {
+    // The count stops at the largest Int, which takes 2^64 samples to reach.
+    @count = @count.saturating_add(1)
+    @log.add_run(@run_start, @position, @run_peak)
+  }
+
   if @run < @shortest_run { @run += 1 }
   if @run == @shortest_run { @is_latched = true }
 }
@@ -48,6 +70,8 @@ pub fn Overloads.clear(edit self) {
   @is_latched = false
   @history = proof_only(History { ..@history, cleared_at: @history.samples.size })
 }
+
+pub fn Overloads.event(self, number: Int) -> Event? { @log.get(number, @run_start) }
 
 // Every sample so far, and how many of them came before the last clear.
 pub spec data History { samples: List<F32>, cleared_at: Int }

@@ -1,7 +1,7 @@
 // In a script, # is an overloaded sample, a dot is a normal one and c is a clear. It returns the
 // count and the latch.
 fn play(script: Str, shortest_run: Int) -> (Int, Bool) {
-  var overloads = Overloads.new(1.0, shortest_run)
+  var overloads = Overloads.new(1.0, shortest_run, EventLog.new(0, 1))
   for step in script.bytes {
     match step {
       '#' => overloads.add(2.0)
@@ -29,7 +29,8 @@ test play {
 }
 
 test "a full count stays full, and doesn't panic" {
-  var overloads = Overloads { level: 1.0, shortest_run: 1, count: Int.max_value() - 1 }
+  log = EventLog.new(0, 1)
+  var overloads = Overloads { level: 1.0, shortest_run: 1, log, count: Int.max_value() - 1 }
   for sample in [F32(2.0), 0.5, 2.0] {
     overloads.add(sample)
     expect overloads.count == Int.max_value() and overloads.is_latched
@@ -37,7 +38,7 @@ test "a full count stays full, and doesn't panic" {
 }
 
 fn is_overloaded(sample: F32) -> Bool {
-  var overloads = Overloads.new(5.0, 1)
+  var overloads = Overloads.new(5.0, 1, EventLog.new(0, 1))
   overloads.add(sample)
   overloads.is_latched
 }

@@ -1,6 +1,7 @@
 // What a user chooses about a meter, and which choices are refused.
 
 const max_channels = 65_535
+const max_events_kept = 256
 
 // A time constant is how long a reading takes to cover 63% of a step. With 0s it jumps at once.
 pub data Settings {
@@ -25,6 +26,10 @@ pub data Settings {
   noise_floor: F64 = 0.0,
   // Of the others, it leaves out those that are more than this far below their mean power.
   gate_db: F64 = 10.0,
+  // A run of overloaded samples joins the latest event if no more than this lies between them.
+  event_gap: Duration = 100ms,
+  // How many of its latest events each channel keeps.
+  events_kept: Int = 16,
 }
 
 // Names the setting that was refused.
@@ -41,13 +46,16 @@ pub table InvalidSetting | requirement: Str {
   stretch                | "above 0s, and at most 2^56 samples"
   noise_floor            | "finite and at least 0"
   gate_db                | "at least 0"
+  event_gap              | "at least 0s, and at most 2^56 samples"
+  events_kept            | "from 1 to {max_events_kept}"
 }
 
 InvalidSetting is Shown {
   fn text(self) -> Text { "{@name} must be {@requirement}" }
 }
 
-// Checks all but `peak_hold` and `stretch`, which are checked as they're turned into samples.
+// Checks all but `peak_hold`, `stretch` and `event_gap`, which are checked as they're turned into
+// samples.
 internal fn Settings.check(self) fails InvalidSetting {
   // This comes first, so that a bad count is named even if the rest of its header is damaged too.
   if not (1 <= @channels <= max_channels) { fail :channels }
@@ -60,6 +68,7 @@ internal fn Settings.check(self) fails InvalidSetting {
   if @overload_run < 1 { fail :overload_run }
   if not (@noise_floor.is_finite() and @noise_floor >= 0.0) { fail :noise_floor }
   if @gate_db.is_nan() or @gate_db < 0.0 { fail :gate_db }
+  if not (1 <= @events_kept <= max_events_kept) { fail :events_kept }
 }
 
 // Returns how many samples it takes to cover `time`, or none if it's negative or too long.
@@ -97,6 +106,8 @@ pub spec fn Settings.meets(self, setting: InvalidSetting) -> Bool {
     :stretch => @stretch > 0s and is_countable(@stretch, @sample_rate)
     :noise_floor => 0.0 <= @noise_floor < F64.infinity()
     :gate_db => @gate_db >= 0.0
+    :event_gap => is_countable(@event_gap, @sample_rate)
+    :events_kept => 1 <= @events_kept <= 256
   }
 }
 

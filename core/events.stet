@@ -1,0 +1,75 @@
+// Gathers runs of overloaded samples into events, and keeps the latest of them.
+
+// One incident: runs of overloaded samples, each within `event_gap` of the one before.
+pub data Event {
+  // The number of its first sample, counting the channel's samples from 0 since the meter was made.
+  start: Int,
+  // How many samples there are from its first run's first to its latest run's last, both included.
+  length: Int,
+  // The highest magnitude in its runs. It's 0 if they have only NaNs.
+  peak: F64,
+  runs: Int,
+  // Whether it's final, because no later samples could add to it.
+  is_over: Bool,
+}
+
+pub type SampleNumber = Int where it >= 0
+
+// An event as it's stored. `end` is the number of the sample after its last.
+data Entry { start: SampleNumber = 0, end: SampleNumber = 0, peak: F32 = 0.0, runs: Int = 0 }
+
+pub type EventLog {
+  // The most samples that may lie between two runs of one event.
+  pub readonly gap: Size,
+  // A ring of the latest events, and the slot that has the very latest.
+  slots: List<Entry>,
+  newest: Size = 0,
+  // How many events there have ever been.
+  pub readonly count: Int = 0,
+} where newest < slots.size
+
+pub fn EventLog.new(gap: Size, kept: Size) -> EventLog {
+  require kept >= 1
+
+  EventLog { gap, slots: List.filled(kept, Entry {}) }
+}
+
+// Takes a run that has just been counted, which covers the samples `start..end`.
+pub fn EventLog.add_run(edit self, start: SampleNumber, end: SampleNumber, peak: F32) {
+  if @count == 0 or not @reaches(@slots[@newest], start) {
+    @newest = if @newest + 1 == @slots.size { 0 } else { @newest + 1 }
+    @slots[@newest] = Entry { start }
+    @count += 1
+  }
+
+  @slots[@newest].runs = @slots[@newest].runs.saturating_add(1)
+  @extend_run(end, peak)
+}
+
+// Takes the latest run's new end and peak.
+pub fn EventLog.extend_run(edit self, end: SampleNumber, peak: F32) {
+  edit latest = @slots[@newest]
+  latest.end = end
+  if peak > latest.peak { latest.peak = peak }
+}
+
+// Returns an event that's still kept. No run that's yet to end can start before `next_start`.
+pub fn EventLog.get(self, number: Int, next_start: SampleNumber) -> Event? {
+  if not (0 <= number < @count) { return none }
+  age = @count - 1 - number
+  if age >= @slots.size { return none }
+  @shown(@slots[(@newest - age).floor_mod(@slots.size)], next_start)
+}
+
+fn EventLog.shown(self, entry: Entry, next_start: SampleNumber) -> Event {
+  Event {
+    start: entry.start,
+    length: entry.end - entry.start,
+    peak: F64(entry.peak),
+    runs: entry.runs,
+    is_over: not @reaches(entry, next_start),
+  }
+}
+
+// Whether a run that starts there is near enough to join an event.
+fn EventLog.reaches(self, entry: Entry, start: SampleNumber) -> Bool { start - entry.end <= @gap }
