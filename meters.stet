@@ -97,8 +97,19 @@ pub fn Meter.event(self, channel: Int, number: Int) -> Event? {
   @channels[channel].event(number)
 }
 
-// Zeroes a channel's count of overloads, and opens its latch. A run that carries on closes the
-// latch again, but isn't counted twice.
+// Returns the event with the highest peak among those that have begun or grown since the last
+// clear, even if the log has dropped it. The earliest wins a tie.
+pub fn Meter.worst_event(self, channel: Int) -> Event? {
+  require 0 <= channel < @channel_count()
+
+  claim never allocates
+
+  @channels[channel].worst_event()
+}
+
+// Zeroes a channel's counts of overloads and events, forgets its worst event and opens its latch.
+// A run or an event that carries on closes the latch again, but isn't counted twice. The log of
+// events stays as it is.
 pub fn Meter.clear_overloads(edit self, channel: Int) {
   require 0 <= channel < @channel_count()
 

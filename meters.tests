@@ -9,8 +9,15 @@ fn hum(amplitude: F64, samples: Size) -> List<F32> {
 }
 
 test "a new meter shows silence" {
-  expect Meter.new(mono).reading(0)
-    == Reading { bar: 0.0, rms: 0.0, peak: 0.0, long_term: none, overloads: 0, is_latched: false }
+  expect Meter.new(mono).reading(0) == Reading {
+    bar: 0.0,
+    rms: 0.0,
+    peak: 0.0,
+    long_term: none,
+    overloads: 0,
+    is_latched: false,
+    events: 0,
+  }
 }
 
 test "the bar rises by its attack and falls by its release" {

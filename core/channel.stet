@@ -23,6 +23,8 @@ pub data Reading {
   overloads: Int,
   // Whether there's been an overload since the last clear, even one that was counted before it.
   is_latched: Bool,
+  // How many events have had their first run counted since the last clear.
+  events: Int,
 }
 
 pub type Channel {
@@ -86,12 +88,15 @@ pub fn Channel.reading(self) -> Reading {
     long_term: @long_term.power().map(power => power.sqrt()),
     overloads: @overloads.count,
     is_latched: @overloads.is_latched,
+    events: @overloads.log.since_clear,
   }
 }
 
 pub fn Channel.event_count(self) -> Int { @overloads.log.count }
 
 pub fn Channel.event(self, number: Int) -> Event? { @overloads.event(number) }
+
+pub fn Channel.worst_event(self) -> Event? { @overloads.worst_event() }
 
 // The claims here and in meters.stet are written in terms of these definitions.
 

@@ -1,4 +1,4 @@
-// Gathers runs of overloaded samples into events, and keeps the latest of them.
+// Gathers runs of overloaded samples into events, and keeps the latest of them and the worst.
 
 // One incident: runs of overloaded samples, each within `event_gap` of the one before.
 pub data Event {
@@ -24,8 +24,11 @@ pub type EventLog {
   // A ring of the latest events, and the slot that has the very latest.
   slots: List<Entry>,
   newest: Size = 0,
-  // How many events there have ever been.
+  // How many events there have ever been, and how many have begun since the last clear.
   pub readonly count: Int = 0,
+  pub readonly since_clear: Int = 0,
+  // A copy of the highest event that has begun or grown since then, as the ring may drop it.
+  highest: Entry? = none,
 } where newest < slots.size
 
 pub fn EventLog.new(gap: Size, kept: Size) -> EventLog {
@@ -40,6 +43,7 @@ pub fn EventLog.add_run(edit self, start: SampleNumber, end: SampleNumber, peak:
     @newest = if @newest + 1 == @slots.size { 0 } else { @newest + 1 }
     @slots[@newest] = Entry { start }
     @count += 1
+    @since_clear += 1
   }
 
   @slots[@newest].runs = @slots[@newest].runs.saturating_add(1)
@@ -51,6 +55,19 @@ pub fn EventLog.extend_run(edit self, end: SampleNumber, peak: F32) {
   edit latest = @slots[@newest]
   latest.end = end
   if peak > latest.peak { latest.peak = peak }
+
+  // An earlier event wins a tie, but a copy of this one has to keep up with it.
+  if @highest is some(other) and other.start != latest.start and other.peak >= latest.peak {
+    return
+  }
+
+  @highest = latest
+}
+
+// This leaves the ring alone, so that an event which carries on isn't counted again.
+pub fn EventLog.clear(edit self) {
+  @since_clear = 0
+  @highest = none
 }
 
 // Returns an event that's still kept. No run that's yet to end can start before `next_start`.
@@ -60,6 +77,8 @@ pub fn EventLog.get(self, number: Int, next_start: SampleNumber) -> Event? {
   if age >= @slots.size { return none }
   @shown(@slots[(@newest - age).floor_mod(@slots.size)], next_start)
 }
+
+pub fn EventLog.worst(self, next_start: SampleNumber) -> Event? { @shown(try @highest, next_start) }
 
 fn EventLog.shown(self, entry: Entry, next_start: SampleNumber) -> Event {
   Event {

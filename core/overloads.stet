@@ -68,10 +68,13 @@ pub fn Overloads.clear(edit self) {
 
   @count = 0
   @is_latched = false
+  @log.clear()
   @history = proof_only(History { ..@history, cleared_at: @history.samples.size })
 }
 
 pub fn Overloads.event(self, number: Int) -> Event? { @log.get(number, @run_start) }
+
+pub fn Overloads.worst_event(self) -> Event? { @log.worst(@run_start) }
 
 // Every sample so far, and how many of them came before the last clear.
 pub spec data History { samples: List<F32>, cleared_at: Int }
