@@ -37,6 +37,18 @@ test "a full count stays full, and doesn't panic" {
   }
 }
 
+test "events are exact up to the last sample number, and nothing panics beyond it" {
+  last = Int.max_value() - 1
+  log = EventLog.new(0, 2)
+  var overloads = Overloads { level: 1.0, shortest_run: 1, log, position: last, run_start: last }
+  overloads.add(2.0)
+  expect overloads.event(0) == Event { start: last, length: 1, peak: 2.0, runs: 1, is_over: false }
+
+  overloads.clear()
+  for sample in [F32(0.5), 3.0] { overloads.add(sample) }
+  expect overloads.worst_event() is some(event) and event.peak == 3.0 and event.runs == 2
+}
+
 fn is_overloaded(sample: F32) -> Bool {
   var overloads = Overloads.new(5.0, 1, EventLog.new(0, 1))
   overloads.add(sample)
