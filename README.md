@@ -22,7 +22,7 @@ fn main() {
 }
 ```
 
-demo/main.stet draws a meter for a motor that starts, snags and stops. Build it with `stet build demo/main.stet -o tmp/demo`, and run `tmp/demo`.
+demo/main.stet draws a meter for a motor that starts, snags and stops, and reports the snag as an event. Build it with `stet build demo/main.stet -o tmp/demo`, and run `tmp/demo`.
 
 ## Calls
 | Call | What it does |

@@ -1,8 +1,8 @@
 // Meters the current of a motor that starts, runs, snags for a moment and stops. It prints four
-// readings a second, where # is the bar and | is the held peak.
+// readings a second, where # is the bar and | is the held peak, and each event once it's over.
 
 import math { tau }
-import meters { Meter, Reading, Settings }
+import meters { Event, Meter, Reading, Settings }
 
 const sample_rate = 2000
 const block_size = 500
@@ -30,14 +30,28 @@ fn draw(reading: Reading) -> Text {
   "[{bar.pad_end(bar_width)}] {reading.rms.to_fixed(1).pad_start(4)} A rms{lamp}"
 }
 
+fn describe(event: Event) -> Text {
+  seconds = F64(event.start) / F64(sample_rate)
+  ms = 1000.0 * F64(event.length) / F64(sample_rate)
+  amps = event.peak.to_fixed(1)
+  "An overload at {seconds.to_fixed(3)}s lasted {ms.to_fixed(1)} ms and reached {amps} A."
+}
+
 fn main() {
   var meter =
     Meter.new(Settings { sample_rate: F64(sample_rate), peak_hold: 1s, overload_level: 25.0 })
 
+  var reported = 0
   for start in 0..8 * sample_rate by block_size {
     meter.feed(List.filled_by(block_size, i => current(start + i)))
     seconds = F64(start + block_size) / F64(sample_rate)
     Console.print("{seconds.to_fixed(2)}s {draw(meter.reading(0))}")
+
+    // A block is too short to hold more events than the log keeps, so none is ever dropped.
+    while meter.event(0, reported) is some(event) and event.is_over {
+      Console.print(describe(event))
+      reported += 1
+    }
 
     if seconds == 6.0 {
       Console.print("The operator clears the overload.")
