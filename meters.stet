@@ -103,6 +103,7 @@ pub fn Meter.worst_event(self, channel: Int) -> Event? {
   require 0 <= channel < @channel_count()
 
   claim never allocates
+  claim (result is not none) == @reading(channel).is_latched
 
   @channels[channel].worst_event()
 }

@@ -103,10 +103,21 @@ proof fn restart_stays_apart(meter: Meter, channel: Size, later: [Call], shown: 
   if later.last() is some(last) {
     earlier = later[..later.size - 1]
     restart_stays_apart(meter, channel, earlier, shown)
-    before = meter.after(earlier)
-    added = since_restart(before, [last], shown)
-    readings_stay_apart(restarted.after(earlier).channels[shown], before.channels[shown], added)
+    call_stays_apart(restarted.after(earlier), meter.after(earlier), last, shown)
   }
+}
+
+proof fn call_stays_apart(one: Meter, other: Meter, call: Call, shown: Size) {
+  require shown < one.channels.size, one.channels.size == other.channels.size
+  require one.turn == other.turn, one.channels[shown].has_the_rest_of(other.channels[shown])
+
+  claim called(one, call).turn == called(other, call).turn
+  claim called(one, call).channels[shown].has_the_rest_of(called(other, call).channels[shown])
+  claim if identical(one.channels[shown], other.channels[shown]) {
+    identical(called(one, call).channels[shown], called(other, call).channels[shown])
+  }
+
+  readings_stay_apart(one.channels[shown], other.channels[shown], since_restart(one, [call], shown))
 }
 
 // The long-term level and the other readings don't affect each other.

@@ -1,7 +1,7 @@
 // All that's measured of one channel. It takes a sample at a time and keeps nothing per block,
 // which is why a block's size can't affect a reading.
 
-import ./events { Event, EventLog }
+import ./events { Event }
 import ./follower { Follower, share_per_sample }
 import ./long_term { LongTerm }
 import ./overloads { Overloads, matches_history }
@@ -45,14 +45,15 @@ pub fn Channel.new(settings: Settings) -> Channel fails InvalidSetting {
   stretch = settings.samples_in(settings.stretch) else fail :stretch
   if stretch == 0 { fail :stretch }
   gap = settings.samples_in(settings.event_gap) else fail :event_gap
-  log = EventLog.new(gap, settings.events_kept)
 
   Channel {
     bar: Follower.new(settings.attack, settings.release, rate),
     power: Follower.new(settings.averaging, settings.averaging, rate),
     peak: Peak.new(hold, share_per_sample(settings.peak_release, rate)),
     long_term: LongTerm.new(stretch, settings.noise_floor, settings.gate_db),
-    overloads: Overloads.new(settings.overload_level, settings.overload_run, log),
+    overloads: Overloads.new(
+      settings.overload_level, settings.overload_run, gap, settings.events_kept,
+    ),
   }
 }
 

@@ -30,6 +30,8 @@ pub type EventLog {
   // A copy of the highest event that has begun or grown since then, as the ring may drop it.
   highest: Entry? = none,
 } where newest < slots.size
+  // Each event takes up a sample, so these counts can't overflow.
+  claim 0 <= @since_clear <= @count <= @slots[@newest].end
 
 pub fn EventLog.new(gap: Size, kept: Size) -> EventLog {
   require kept >= 1
@@ -39,29 +41,34 @@ pub fn EventLog.new(gap: Size, kept: Size) -> EventLog {
 
 // Takes a run that has just been counted, which covers the samples `start..end`.
 pub fn EventLog.add_run(edit self, start: SampleNumber, end: SampleNumber, peak: F32) {
+  proved require start <= end, max(@latest_end(), 1) <= end
+
   if @count == 0 or not @reaches(@slots[@newest], start) {
     @newest = if @newest + 1 == @slots.size { 0 } else { @newest + 1 }
-    @slots[@newest] = Entry { start }
+    @slots[@newest] = Entry { start, peak }
     @count += 1
     @since_clear += 1
   }
 
-  @slots[@newest].runs = @slots[@newest].runs.saturating_add(1)
-  @extend_run(end, peak)
+  edit latest = @slots[@newest]
+  latest.runs = latest.runs.saturating_add(1)
+  grow(edit latest, end, peak, edit @highest)
 }
 
 // Takes the latest run's new end and peak.
 pub fn EventLog.extend_run(edit self, end: SampleNumber, peak: F32) {
-  edit latest = @slots[@newest]
+  proved require @count > 0, @latest_end() <= end
+
+  grow(edit @slots[@newest], end, peak, edit @highest)
+}
+
+fn grow(edit latest: Entry, end: SampleNumber, peak: F32, edit highest: Entry?) {
   latest.end = end
   if peak > latest.peak { latest.peak = peak }
 
   // An earlier event wins a tie, but a copy of this one has to keep up with it.
-  if @highest is some(other) and other.start != latest.start and other.peak >= latest.peak {
-    return
-  }
-
-  @highest = latest
+  if highest is some(other) and other.start != latest.start and other.peak >= latest.peak { return }
+  highest = latest
 }
 
 // This leaves the ring alone, so that an event which carries on isn't counted again.
@@ -92,3 +99,9 @@ fn EventLog.shown(self, entry: Entry, next_start: SampleNumber) -> Event {
 
 // Whether a run that starts there is near enough to join an event.
 fn EventLog.reaches(self, entry: Entry, start: SampleNumber) -> Bool { start - entry.end <= @gap }
+
+// The claims on a log are written in terms of these definitions.
+
+pub spec fn EventLog.latest_end(self) -> Int { @slots[@newest].end }
+
+pub spec fn EventLog.has_worst(self) -> Bool { @highest is not none }

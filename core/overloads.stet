@@ -21,11 +21,14 @@ pub type Overloads {
   claim 0 <= @history.cleared_at <= @history.samples.size
   claim @run == min(run_length(@history.samples, @level), @shortest_run)
   claim matches_history(@count, @is_latched, @history, @level, @shortest_run)
+  claim @run_start <= @position and @log.latest_end() <= @position
+  claim if @run == @shortest_run { @log.count > 0 and @log.latest_end() == @position }
+  claim @log.has_worst() == @is_latched
 
-pub fn Overloads.new(level: F32, shortest_run: Int, take log: EventLog) -> Overloads {
-  require shortest_run >= 1
+pub fn Overloads.new(level: F32, shortest_run: Int, gap: Size, kept: Size) -> Overloads {
+  require shortest_run >= 1, kept >= 1
 
-  Overloads { level, shortest_run, log }
+  Overloads { level, shortest_run, log: EventLog.new(gap, kept) }
 }
 
 pub fn Overloads.add(edit self, sample: F32) {

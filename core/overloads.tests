@@ -1,7 +1,7 @@
 // In a script, # is an overloaded sample, a dot is a normal one and c is a clear. It returns the
 // count and the latch.
 fn play(script: Str, shortest_run: Int) -> (Int, Bool) {
-  var overloads = Overloads.new(1.0, shortest_run, EventLog.new(0, 1))
+  var overloads = Overloads.new(1.0, shortest_run, 0, 1)
   for step in script.bytes {
     match step {
       '#' => overloads.add(2.0)
@@ -50,7 +50,7 @@ test "events are exact up to the last sample number, and nothing panics beyond i
 }
 
 fn is_overloaded(sample: F32) -> Bool {
-  var overloads = Overloads.new(5.0, 1, EventLog.new(0, 1))
+  var overloads = Overloads.new(5.0, 1, 0, 1)
   overloads.add(sample)
   overloads.is_latched
 }
