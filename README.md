@@ -1,6 +1,6 @@
 # meters
 
-A Stet package that turns fast samples of sound, vibration or current into readings that a person can follow: a steady bar, average power, a held peak, an overload latch and a long-term level that ignores quiet stretches.
+A Stet package that turns fast samples of sound, vibration or current into readings that a person can follow: a steady bar, average power, a held peak, an overload latch, a log of overload events and a long-term level that ignores quiet stretches.
 
 Add it to your project with `stet add PATH_TO_THIS_FOLDER local/meters`, and then:
 
@@ -31,13 +31,16 @@ demo/main.stet draws a meter for a motor that starts, snags and stops, and repor
 | `feed(block)` | Takes any number of interleaved samples. A block may end partway through the channels. |
 | `feed_channel(channel, block)` | Takes samples for one channel. |
 | `reading(channel)` | Returns a `Reading`, and changes nothing. |
-| `clear_overloads(channel)` | Zeroes the count and opens the latch. A run that carries on closes the latch again, but isn't counted twice. |
+| `event_count(channel)` | Returns how many events the channel has ever had. They're numbered from 0. |
+| `event(channel, number)` | Returns that `Event` if it's among the latest `events_kept`, and otherwise none. |
+| `worst_event(channel)` | Returns the event with the highest peak among those that have begun or grown since the last clear, or none. It's judged and shown whole, even if the log has dropped it. The earliest wins a tie. |
+| `clear_overloads(channel)` | Zeroes `overloads` and `events`, forgets the worst event and opens the latch. It leaves the log alone, and doesn't end an event. A run or an event that carries on closes the latch again, but isn't counted twice. |
 | `restart_long_term(channel)` | Forgets all that `long_term` has taken in, including the unfinished stretch, and changes nothing else. The channel's next sample begins a new stretch. Call it at any time, such as before the next take or shift. |
 | `decibels(level, reference = 1.0)` | Converts a level to dB. Silence is minus infinity. |
 
 Samples are `F32`s in any unit, and levels come back in that unit. Channels are numbered from 0, and naming one that the meter doesn't have is a panic. A NaN or an infinity is one overloaded sample like any other, so a lone one doesn't latch if `overload_run` is above 1. The bar and the averages take it as silence.
 
-A channel takes about 5 KB however long it runs, plus 32 bytes for each dB of a finite `gate_db` above 10. So 65,535 channels take about 330 MB by default. Only `new` allocates. A sample took about 13 ns on one x86-64 core, so an hour of 48 kHz stereo takes about 5 seconds.
+A channel takes about 5 KB however long it runs, plus 32 bytes for each dB of a finite `gate_db` above 10, and 32 bytes for each of `events_kept`. So 65,535 channels take about 370 MB by default, and 880 MB if each keeps 256 events. There's no limit on the total. Only `new` allocates. A sample took about 13 ns on one x86-64 core, so an hour of 48 kHz stereo takes about 5 seconds.
 
 ## Readings and their settings
 `sample_rate`, in samples per second for each channel, has to be given. `channels` may be from 1 to 65,535, and is 1 unless you set it. The times marked * are time constants: how long a value takes to cover 63% of a step, where `0s` is at once.
@@ -49,12 +52,72 @@ A channel takes about 5 KB however long it runs, plus 32 bytes for each dB of a 
 | `peak` | The highest magnitude within the hold time, which then sinks. A hold may run over by 1/32, and is never short. | `peak_hold: 1.5s`, `peak_release: 500ms`\* |
 | `overloads` | The runs counted since the last clear. A run is `overload_run` or more samples in a row whose magnitude is at least `overload_level`. | `overload_level: 1.0`, `overload_run: 1` |
 | `is_latched` | Whether there's been an overload since the last clear. Light the lamp by this. | The same |
+| `events` | The events whose first run was counted since the last clear. | `event_gap: 100ms` |
 | `long_term` | The rms of everything since the meter was made or the channel was restarted. It leaves out stretches at or below `noise_floor`, and then those more than `gate_db` under the mean power of the rest, judged to within 0.5 dB. It's none until a stretch counts. | `stretch: 400ms`, `gate_db: 10.0`, `noise_floor: 0.0` |
 
 - If you scale 16-bit audio by 1/32768, set `overload_level` to `32767.0 / 32768.0`, or positive clipping is missed.
 - If the source idles nearly all the time, set `noise_floor` above its idle level, or the idling becomes the long-term level.
 - Samples aren't capped, so a real surge counts in full. One huge sample, such as a glitch 10,000 times the signal, can take over `long_term` until you call `restart_long_term`.
 - Samples are measured as they are, with no frequency weighting, offset removal or oversampling. So `long_term` isn't LUFS, and `peak` isn't a true peak.
+
+## Overload events
+Each half cycle of a stalled motor or a clipped note is a run, so one incident can be hundreds of `overloads`. An event gathers them. As soon as a run is counted, it joins the channel's latest event if no more than `event_gap` lies between them, and otherwise begins a new one. A burst that's too short to be a run is just part of the gap.
+
+| Field | What it shows, up to date after every sample |
+|-|-|
+| `start` | The number of its first sample, counting that channel's samples from 0 since the meter was made. |
+| `length` | How many samples there are from its first run's first to its latest run's last, both included. |
+| `peak` | The highest magnitude in its runs. An infinity counts. A NaN has none, so an event of only NaNs has a peak of 0. |
+| `runs` | How many runs it has. |
+| `is_over` | Whether it's final, because no later samples could add to it. |
+
+`event_gap` is rounded up to whole samples, and may be from `0s`, where each run is its own event, to 2^56 samples. Each channel keeps its latest `events_kept` events, which may be from 1 to 256, and is 16 unless you set it.
+
+To print each finished event once, remember the number of the next one to print. If the log no longer has it, it was dropped, so look more often or keep more.
+
+```stet
+import local/meters { Meter, Settings }
+
+const sample_rate = 1000.0
+
+fn seconds(samples: Int) -> Text { "{(F64(samples) / sample_rate).to_fixed(3)} s" }
+
+// Prints the finished events from `next` on, and moves it past them. Keep one for each channel.
+fn print_finished(meter: Meter, channel: Int, edit next: Int) {
+  require 0 <= channel < meter.channel_count()
+
+  for number in next..meter.event_count(channel) {
+    if meter.event(channel, number) is some(event) {
+      if not event.is_over { return }
+      when = "at {seconds(event.start)} for {seconds(event.length)}"
+      Console.print("event {number}: {when}, peak {event.peak}")
+    } else {
+      Console.print("event {number} was dropped")
+    }
+
+    next = number + 1
+  }
+}
+
+fn main() {
+  var meter = Meter.new(Settings { sample_rate, event_gap: 1ms, events_kept: 2 })
+  var next = 0
+
+  meter.feed([0.0, 2.0, 0.0, -3.0, 0.0, 0.0])
+  print_finished(meter, 0, edit next)  // event 0: at 0.001 s for 0.003 s, peak 3
+
+  // This block has more events than the log keeps, and its last isn't over yet.
+  meter.feed([4.0, 0.0, 0.0, 5.0, 0.0, 0.0, 6.0])
+  print_finished(meter, 0, edit next)
+  // event 1 was dropped
+  // event 2: at 0.009 s for 0.001 s, peak 5
+
+  meter.feed([7.0, 0.0, 0.0])
+  print_finished(meter, 0, edit next)  // event 3: at 0.012 s for 0.002 s, peak 7
+}
+```
+
+When your samples end, `meter.event(channel, next)` gives any event that's still open.
 
 ## What's proved
 These hold for any samples and settings.
