@@ -29,9 +29,10 @@ pub type EventLog {
   pub readonly since_clear: Int = 0,
   // A copy of the highest event that has begun or grown since then, as the ring may drop it.
   highest: Entry? = none,
-} where newest < slots.size
-  // Each event takes up a sample, so these counts can't overflow.
-  claim 0 <= @since_clear <= @count <= @slots[@newest].end
+}
+  where newest < slots.size
+    // Each event takes up a sample, so these counts can't overflow.
+    and 0 <= since_clear <= count <= slots[newest].end
 
 pub fn EventLog.new(gap: Size, kept: Size) -> EventLog {
   require kept >= 1
