@@ -83,7 +83,10 @@ pub fn Meter.reading(self, channel: Int) -> Reading {
 pub fn Meter.event_count(self, channel: Int) -> Int {
   require 0 <= channel < @channel_count()
 
+  spec own = @channels[channel]
+
   claim never allocates
+  claim if own.is_numbered() { result == own.true_event_count() }
 
   @channels[channel].event_count()
 }
@@ -92,7 +95,12 @@ pub fn Meter.event_count(self, channel: Int) -> Int {
 pub fn Meter.event(self, channel: Int, number: Int) -> Event? {
   require 0 <= channel < @channel_count()
 
+  spec own = @channels[channel]
+  spec count = @event_count(channel)
+
   claim never allocates
+  claim (result is not none) == (max(count - own.events_kept(), 0) <= number < count)
+  claim if own.is_numbered() and result is some(event) { own.is_true_event(number, event) }
 
   @channels[channel].event(number)
 }
@@ -102,8 +110,13 @@ pub fn Meter.event(self, channel: Int, number: Int) -> Event? {
 pub fn Meter.worst_event(self, channel: Int) -> Event? {
   require 0 <= channel < @channel_count()
 
+  spec own = @channels[channel]
+
   claim never allocates
   claim (result is not none) == @reading(channel).is_latched
+  claim if own.is_numbered() and result is some(event) {
+    any number in 0..own.true_event_count() { own.is_true_event(number, event) }
+  }
 
   @channels[channel].worst_event()
 }

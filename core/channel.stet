@@ -7,6 +7,7 @@ import ./long_term { LongTerm }
 import ./overloads { Overloads, matches_history }
 import ./peak { Peak, covers_recent }
 import ./settings { InvalidSetting, Settings, is_rounded_up }
+import ./spans { Span, events_in, run_length }
 
 // What one channel shows. Levels are in the samples' own unit, and are never negative.
 pub data Reading {
@@ -113,12 +114,33 @@ pub spec fn Channel.is_shown_by(self, reading: Reading) -> Bool {
     )
 }
 
+// Whether each sample so far has a number that fits in an Int, as it does for millions of years.
+pub spec fn Channel.is_numbered(self) -> Bool { @received().size <= Int.max_value() }
+
+// Every event in the samples that the channel has been given.
+spec fn Channel.true_events(self) -> [Span] {
+  events_in(@received(), @overloads.level, @overloads.shortest_run, @overloads.log.gap)
+}
+
+pub spec fn Channel.true_event_count(self) -> Int { @true_events().size }
+
+pub spec fn Channel.events_kept(self) -> Int { @overloads.log.capacity() }
+
+// Whether an event is exactly the one with that number.
+pub spec fn Channel.is_true_event(self, number: Int, event: Event) -> Bool {
+  // Any overloaded samples at the end may yet become a run.
+  next_start = @received().size - run_length(@received(), @overloads.level)
+  @true_events().get(number) is some(span) and event.shows(span, next_start, @overloads.log.gap)
+}
+
 pub spec fn Channel.is_new_from(self, settings: Settings) -> Bool {
   @received().size == 0
     and @has_empty_long_term()
     and is_rounded_up(@peak.hold, settings.peak_hold, settings.sample_rate)
     and @overloads.level == settings.overload_level
     and @overloads.shortest_run == settings.overload_run
+    and is_rounded_up(@overloads.log.gap, settings.event_gap, settings.sample_rate)
+    and @events_kept() == settings.events_kept
 }
 
 // Whether this is `before` with its overloads cleared, and nothing else changed.
@@ -156,6 +178,8 @@ spec fn Channel.has_rules_of(self, other: Channel) -> Bool {
   @peak.hold == other.peak.hold
     and identical(@overloads.level, other.overloads.level)
     and @overloads.shortest_run == other.overloads.shortest_run
+    and @overloads.log.gap == other.overloads.log.gap
+    and @events_kept() == other.events_kept()
     and @long_term.has_rules_of(other.long_term)
 }
 

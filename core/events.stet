@@ -1,5 +1,7 @@
 // Gathers runs of overloaded samples into events, and keeps the latest of them and the worst.
 
+import ./spans { Span, extended, with_run }
+
 // One incident: runs of overloaded samples, each within `event_gap` of the one before.
 pub data Event {
   // The number of its first sample, counting the channel's samples from 0 since the meter was made.
@@ -29,10 +31,21 @@ pub type EventLog {
   pub readonly since_clear: Int = 0,
   // A copy of the highest event that has begun or grown since then, as the ring may drop it.
   highest: Entry? = none,
+  // Every event that there has been.
+  pub readonly all: ProofOnly<List<Span>> = proof_only([]),
 }
   where newest < slots.size
     // Each event takes up a sample, so these counts can't overflow.
     and 0 <= since_clear <= count <= slots[newest].end
+  claim @count == @all.size
+  claim if @count > 0 { @slots[@newest].stores(@all[@count - 1]) }
+  claim every slot, entry in @slots {
+    number = @count - 1 - age_in(slot, @newest, @slots.size)
+    if 0 <= number < @all.size { entry.stores(@all[number]) }
+  }
+  claim if @highest is some(entry) {
+    any span in @all { entry.stores(span) }
+  }
 
 pub fn EventLog.new(gap: Size, kept: Size) -> EventLog {
   require kept >= 1
@@ -44,6 +57,8 @@ pub fn EventLog.new(gap: Size, kept: Size) -> EventLog {
 pub fn EventLog.add_run(edit self, start: SampleNumber, end: SampleNumber, peak: F32) {
   proved require start <= end, max(@latest_end(), 1) <= end
 
+  claim identical(@all, with_run(old @all, Span { start, end, peak, runs: 1 }, @gap))
+
   if @count == 0 or not @reaches(@slots[@newest], start) {
     @newest = if @newest + 1 == @slots.size { 0 } else { @newest + 1 }
     @slots[@newest] = Entry { start, peak }
@@ -51,6 +66,7 @@ pub fn EventLog.add_run(edit self, start: SampleNumber, end: SampleNumber, peak:
     @since_clear += 1
   }
 
+  @all = proof_only(with_run(@all, Span { start, end, peak, runs: 1 }, @gap))
   edit latest = @slots[@newest]
   latest.runs = latest.runs.saturating_add(1)
   grow(edit latest, end, peak, edit @highest)
@@ -60,6 +76,9 @@ pub fn EventLog.add_run(edit self, start: SampleNumber, end: SampleNumber, peak:
 pub fn EventLog.extend_run(edit self, end: SampleNumber, peak: F32) {
   proved require @count > 0, @latest_end() <= end
 
+  claim identical(@all, extended(old @all, end, peak))
+
+  @all = proof_only(extended(@all, end, peak))
   grow(edit @slots[@newest], end, peak, edit @highest)
 }
 
@@ -80,13 +99,23 @@ pub fn EventLog.clear(edit self) {
 
 // Returns an event that's still kept. No run that's yet to end can start before `next_start`.
 pub fn EventLog.get(self, number: Int, next_start: SampleNumber) -> Event? {
+  claim (result is not none) == (max(@all.size - @capacity(), 0) <= number < @all.size)
+  claim if result is some(event) { event.shows(@all[number], next_start, @gap) }
+
   if not (0 <= number < @count) { return none }
   age = @count - 1 - number
   if age >= @slots.size { return none }
   @shown(@slots[(@newest - age).floor_mod(@slots.size)], next_start)
 }
 
-pub fn EventLog.worst(self, next_start: SampleNumber) -> Event? { @shown(try @highest, next_start) }
+pub fn EventLog.worst(self, next_start: SampleNumber) -> Event? {
+  claim (result is not none) == @has_worst()
+  claim if result is some(event) {
+    any span in @all { event.shows(span, next_start, @gap) }
+  }
+
+  @shown(try @highest, next_start)
+}
 
 fn EventLog.shown(self, entry: Entry, next_start: SampleNumber) -> Event {
   Event {
@@ -106,3 +135,26 @@ fn EventLog.reaches(self, entry: Entry, start: SampleNumber) -> Bool { start - e
 pub spec fn EventLog.latest_end(self) -> Int { @slots[@newest].end }
 
 pub spec fn EventLog.has_worst(self) -> Bool { @highest is not none }
+
+pub spec fn EventLog.capacity(self) -> Int { @slots.size }
+
+// Whether an event is exactly this span, and is over just if the next run can't join it.
+internal spec fn Event.shows(self, span: Span, next_start: Int, gap: Int) -> Bool {
+  @start == span.start
+    and @length == span.end - span.start
+    and identical(@peak, F64(span.peak))
+    and @runs == min(span.runs, Int.max_value())
+    and @is_over == (next_start - span.end > gap)
+}
+
+spec fn Entry.stores(self, span: Span) -> Bool {
+  @start == span.start
+    and @end == span.end
+    and identical(@peak, span.peak)
+    and @runs == min(span.runs, Int.max_value())
+}
+
+// How many events have begun since the one in a slot.
+spec fn age_in(slot: Int, newest: Int, slots: Int) -> Int {
+  if slot <= newest { newest - slot } else { newest - slot + slots }
+}

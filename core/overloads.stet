@@ -1,6 +1,7 @@
 // Counts runs of overloaded samples, latches them until they're cleared, and logs them as events.
 
 import ./events { Event, EventLog, SampleNumber }
+import ./spans { events_in, peak_from, run_length, sample_is_added }
 
 pub type Overloads {
   pub readonly level: F32,
@@ -10,7 +11,7 @@ pub type Overloads {
   run: Int = 0,
   // The numbers of the next sample and of the current run's first. Between runs they're the same.
   position: SampleNumber = 0,
-  run_start: SampleNumber = 0,
+  pub readonly run_start: SampleNumber = 0,
   // The highest magnitude in the current run.
   run_peak: F32 = 0.0,
   pub readonly log: EventLog,
@@ -24,6 +25,14 @@ pub type Overloads {
   claim @run_start <= @position and @log.latest_end() <= @position
   claim if @run == @shortest_run { @log.count > 0 and @log.latest_end() == @position }
   claim @log.has_worst() == @is_latched
+  claim @position == min(@history.samples.size, Int.max_value())
+  claim if @position == @history.samples.size {
+    @run_start == @position - run_length(@history.samples, @level)
+      and identical(@run_peak, peak_from(@history.samples, @run_start))
+  }
+  claim if @position == @history.samples.size {
+    identical(@log.all, events_in(@history.samples, @level, @shortest_run, @log.gap))
+  }
 
 pub fn Overloads.new(level: F32, shortest_run: Int, gap: Size, kept: Size) -> Overloads {
   require shortest_run >= 1, kept >= 1
@@ -37,6 +46,7 @@ pub fn Overloads.add(edit self, sample: F32) {
   // No sample can undo an overload.
   claim @count >= old @count and if old @is_latched { @is_latched }
 
+  proof sample_is_added(@history.samples, sample, @level, @shortest_run, @log.gap)
   @history = proof_only(History { ..@history, samples: @history.samples + [sample] })
 
   // Sample numbers stop at the largest Int, since an Event can't show more and this mustn't panic.
@@ -101,12 +111,4 @@ pub spec fn matches_history(
 spec fn run_lengths(samples: [F32], from: Int, level: F32) -> [Int] {
   if samples.size <= max(from, 0) { return [] }
   run_lengths(samples[..samples.size - 1], from, level) + [run_length(samples, level)]
-}
-
-// How many overloaded samples in a row there are at the end.
-spec fn run_length(samples: [F32], level: F32) -> Int {
-  claim result >= 0
-
-  last = samples.last() else return 0
-  if -level < last < level { 0 } else { run_length(samples[..samples.size - 1], level) + 1 }
 }
