@@ -6,7 +6,7 @@ pub module
 must not panic
 must terminate
 
-part laws, restart_laws
+part event_laws, laws, restart_laws
 
 import ./core/channel as channels { Channel }
 import ./core/events

@@ -7,7 +7,7 @@ import ./long_term { LongTerm }
 import ./overloads { Overloads, matches_history }
 import ./peak { Peak, covers_recent }
 import ./settings { InvalidSetting, Settings, is_rounded_up }
-import ./spans { Span, events_in, run_length }
+import ./spans { Span, events_are_apart, events_in, events_only_grow, run_length }
 
 // What one channel shows. Levels are in the samples' own unit, and are never negative.
 pub data Reading {
@@ -181,6 +181,40 @@ spec fn Channel.has_rules_of(self, other: Channel) -> Bool {
     and @overloads.log.gap == other.overloads.log.gap
     and @events_kept() == other.events_kept()
     and @long_term.has_rules_of(other.long_term)
+}
+
+// Whether this is `before` at some later time.
+pub spec fn Channel.carries_on_from(self, before: Channel) -> Bool {
+  size = before.received().size
+  @has_rules_of(before)
+    and size <= @received().size
+    and identical(@received()[..size], before.received())
+}
+
+// An event that's over is the only later one with its number or its start.
+pub proof fn over_stays_true(before: Channel, after: Channel, event: Event, again: Event) {
+  require after.carries_on_from(before)
+
+  claim every i in 0..before.true_event_count() {
+    every j in 0..after.true_event_count() {
+      if event.is_over
+          and before.is_true_event(i, event)
+          and after.is_true_event(j, again)
+          and (i == j or again.start == event.start) {
+        identical(again, event)
+      }
+    }
+  }
+
+  rules = after.overloads
+  events_are_apart(after.received(), rules.level, rules.shortest_run, rules.log.gap)
+  events_only_grow(
+    after.received(),
+    before.received().size,
+    rules.level,
+    rules.shortest_run,
+    rules.log.gap,
+  )
 }
 
 // What the channel becomes if it's given these samples one at a time.

@@ -1,7 +1,7 @@
 // Counts runs of overloaded samples, latches them until they're cleared, and logs them as events.
 
 import ./events { Event, EventLog, SampleNumber }
-import ./spans { events_in, peak_from, run_length, sample_is_added }
+import ./spans { events_in, peak_from, run_length, run_lengths, sample_is_added }
 
 pub type Overloads {
   pub readonly level: F32,
@@ -11,7 +11,7 @@ pub type Overloads {
   run: Int = 0,
   // The numbers of the next sample and of the current run's first. Between runs they're the same.
   position: SampleNumber = 0,
-  pub readonly run_start: SampleNumber = 0,
+  run_start: SampleNumber = 0,
   // The highest magnitude in the current run.
   run_peak: F32 = 0.0,
   pub readonly log: EventLog,
@@ -105,10 +105,4 @@ pub spec fn matches_history(
   // A run passes through each length once, so this counts it once, however long it lasts.
   count == min(lengths.count(length => length == shortest_run), Int.max_value())
     and is_latched == lengths.any(length => length >= shortest_run)
-}
-
-// For each sample at or after `from`, how many overloaded samples in a row end with it.
-spec fn run_lengths(samples: [F32], from: Int, level: F32) -> [Int] {
-  if samples.size <= max(from, 0) { return [] }
-  run_lengths(samples[..samples.size - 1], from, level) + [run_length(samples, level)]
 }

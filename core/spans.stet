@@ -12,6 +12,12 @@ pub spec fn run_length(samples: [F32], level: F32) -> Int {
   if -level < last < level { 0 } else { run_length(samples[..samples.size - 1], level) + 1 }
 }
 
+// For each sample at or after `from`, how many overloaded samples in a row end with it.
+pub spec fn run_lengths(samples: [F32], from: Int, level: F32) -> [Int] {
+  if samples.size <= max(from, 0) { return [] }
+  run_lengths(samples[..samples.size - 1], from, level) + [run_length(samples, level)]
+}
+
 // All the events in some samples, oldest first.
 pub spec fn events_in(samples: [F32], level: F32, shortest_run: Int, gap: Int) -> [Span] {
   if samples.size == 0 { return [] }
@@ -62,6 +68,50 @@ pub spec fn higher(peak: F32, other: F32) -> F32 {
   if other > peak { other } else { peak }
 }
 
+// These two laws check `events_in` itself, and the lemmas after them serve the other proofs.
+
+// A counted run that reaches as far as `end` lies within one event, and touches no other.
+pub proof fn run_is_in_one_event(
+  samples: [F32],
+  end: Int,
+  level: F32,
+  shortest_run: Int,
+  gap: Int,
+) {
+  require 0 <= end <= samples.size, gap >= 0
+  require 1 <= shortest_run <= run_length(samples[..end], level)
+
+  spec start = end - run_length(samples[..end], level)
+  spec all = events_in(samples, level, shortest_run, gap)
+
+  claim any number, span in all {
+    span.start <= start
+      and end <= span.end
+      and every i, other in all { i == number or other.end <= start or end <= other.start }
+  }
+
+  events_are_apart(samples, level, shortest_run, gap)
+  events_are_apart(samples[..end][..start], level, shortest_run, gap)
+  events_only_grow(samples, end, level, shortest_run, gap)
+  latest = events_in(samples[..end], level, shortest_run, gap).size - 1
+  prove latest >= 0 and all[latest].start <= start and end <= all[latest].end
+}
+
+// The events' `runs` add up to the number of runs that were counted.
+pub proof fn runs_add_up(samples: [F32], level: F32, shortest_run: Int, gap: Int) {
+  require shortest_run >= 1
+
+  claim events_in(samples, level, shortest_run, gap).sum(span => span.runs)
+    == run_lengths(samples, 0, level).count(length => length == shortest_run)
+
+  if samples.last() is some(last) {
+    earlier = samples[..samples.size - 1]
+    prove identical(earlier + [last], samples)
+    runs_add_up(earlier, level, shortest_run, gap)
+    sample_is_added(earlier, last, level, shortest_run, gap)
+  }
+}
+
 // What one more sample does to the events.
 pub proof fn sample_is_added(samples: [F32], sample: F32, level: F32, shortest_run: Int, gap: Int) {
   require shortest_run >= 1
@@ -98,5 +148,48 @@ proof fn burst_is_ignored(samples: [F32], level: F32, shortest_run: Int, gap: In
 
   if start < samples.size {
     burst_is_ignored(samples[..samples.size - 1], level, shortest_run, gap)
+  }
+}
+
+// Events lie within the samples, in order, with more than the gap between them.
+pub proof fn events_are_apart(samples: [F32], level: F32, shortest_run: Int, gap: Int) {
+  require gap >= 0
+
+  spec all = events_in(samples, level, shortest_run, gap)
+
+  claim every span in all { 0 <= span.start < span.end <= samples.size }
+  claim every j in 0..all.size {
+    every i in 0..j { all[i].end + gap < all[j].start }
+  }
+
+  length = run_length(samples, level)
+  if length >= max(shortest_run, 1) {
+    events_are_apart(samples[..samples.size - length], level, shortest_run, gap)
+  } else if samples.size > 0 {
+    events_are_apart(samples[..samples.size - 1], level, shortest_run, gap)
+  }
+}
+
+// The samples from `cut` on can only lengthen an event, and only if it wasn't over by then.
+pub proof fn events_only_grow(samples: [F32], cut: Int, level: F32, shortest_run: Int, gap: Int) {
+  require 0 <= cut <= samples.size, shortest_run >= 1, gap >= 0
+
+  spec before = events_in(samples[..cut], level, shortest_run, gap)
+  spec after = events_in(samples, level, shortest_run, gap)
+  spec next_start = cut - run_length(samples[..cut], level)
+
+  claim next_start <= samples.size - run_length(samples, level) and before.size <= after.size
+  claim every i, span in before { after[i].start == span.start and after[i].end >= span.end }
+  claim every i, span in before {
+    if next_start - span.end > gap { identical(after[i], span) }
+  }
+
+  if cut < samples.size {
+    earlier = samples[..samples.size - 1]
+    last = samples[samples.size - 1]
+    prove identical(earlier + [last], samples) and identical(earlier[..cut], samples[..cut])
+    events_only_grow(earlier, cut, level, shortest_run, gap)
+    events_are_apart(earlier, level, shortest_run, gap)
+    sample_is_added(earlier, last, level, shortest_run, gap)
   }
 }
