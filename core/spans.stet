@@ -130,8 +130,6 @@ pub proof fn sample_is_added(samples: [F32], sample: F32, level: F32, shortest_r
 
   claim if length > shortest_run { identical(after, extended(before, all.size, peak)) }
 
-  prove identical(all[..all.size - 1], samples)
-  if length > 0 { prove identical(all[..start], samples[..start]) }
   if length == shortest_run { burst_is_ignored(samples, level, shortest_run, gap) }
 }
 
@@ -187,7 +185,6 @@ pub proof fn events_only_grow(samples: [F32], cut: Int, level: F32, shortest_run
   if cut < samples.size {
     earlier = samples[..samples.size - 1]
     last = samples[samples.size - 1]
-    prove identical(earlier + [last], samples) and identical(earlier[..cut], samples[..cut])
     events_only_grow(earlier, cut, level, shortest_run, gap)
     events_are_apart(earlier, level, shortest_run, gap)
     sample_is_added(earlier, last, level, shortest_run, gap)
