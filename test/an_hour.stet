@@ -1,6 +1,6 @@
 // Meters an hour of 48 kHz stereo, to show that no count or average drifts over a long run.
 
-import meters { Meter, Settings }
+import meters { Event, Meter, Settings }
 
 const sample_rate = 48_000
 
@@ -24,9 +24,20 @@ fn main() {
   for channel, (level, overloads) in [(1.1, 900), (0.55, 0)] {
     reading = meter.reading(channel)
     is_right = reading.overloads == overloads
+      and reading.events == overloads
       and reading.is_latched == (overloads > 0)
       and [reading.bar, reading.peak, reading.long_term else 0.0].all(x => x.is_near(level, 1e-7))
       and reading.rms.is_near(level * (1.0 - F64(-2.0 / 0.3).exp()).sqrt(), 1e-5)
     if not is_right { panic("channel {channel} reads {reading}") }
   }
+
+  last = Event {
+    start: 3598 * sample_rate,
+    length: 2 * sample_rate,
+    peak: F64(F32(1.1)),
+    runs: 1,
+    is_over: false,
+  }
+
+  if meter.event(0, 899) != last { panic("the last event isn't {last}") }
 }
