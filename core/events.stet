@@ -29,8 +29,10 @@ pub type EventLog {
   // How many events there have ever been, and how many have begun since the last clear.
   pub readonly count: Int = 0,
   pub readonly since_clear: Int = 0,
-  // A copy of the highest event that has begun or grown since then, as the ring may drop it.
-  highest: Entry? = none,
+  // Whether the latest event has begun or grown since then, and a copy of the worst earlier one
+  // that has, as the ring may drop it.
+  has_grown: Bool = false,
+  worst_earlier: Entry? = none,
   // Every event that there has been.
   pub readonly all: ProofOnly<List<Span>> = proof_only([]),
 }
@@ -38,13 +40,14 @@ pub type EventLog {
     // Each event takes up a sample, so these counts can't overflow.
     and 0 <= since_clear <= count <= slots[newest].end
   claim @count == @all.size
+  claim if @has_grown { @count > 0 }
   claim if @count > 0 { @slots[@newest].stores(@all[@count - 1]) }
   claim every slot, entry in @slots {
     number = @count - 1 - age_in(slot, @newest, @slots.size)
     if 0 <= number < @all.size { entry.stores(@all[number]) }
   }
-  claim if @highest is some(entry) {
-    any span in @all { entry.stores(span) }
+  claim if @worst_earlier is some(entry) {
+    any number in 0..@all.size - 1 { entry.stores(@all[number]) }
   }
 
 pub fn EventLog.new(gap: Size, kept: Size) -> EventLog {
@@ -60,6 +63,7 @@ pub fn EventLog.add_run(edit self, start: SampleNumber, end: SampleNumber, peak:
   claim identical(@all, with_run(old @all, Span { start, end, peak, runs: 1 }, @gap))
 
   if @count == 0 or not @reaches(@slots[@newest], start) {
+    @worst_earlier = @worst_entry()
     @newest = if @newest + 1 == @slots.size { 0 } else { @newest + 1 }
     @slots[@newest] = Entry { start, peak }
     @count += 1
@@ -69,7 +73,8 @@ pub fn EventLog.add_run(edit self, start: SampleNumber, end: SampleNumber, peak:
   @all = proof_only(with_run(@all, Span { start, end, peak, runs: 1 }, @gap))
   edit latest = @slots[@newest]
   latest.runs = latest.runs.saturating_add(1)
-  grow(edit latest, end, peak, edit @highest)
+  latest.grow(end, peak)
+  @has_grown = true
 }
 
 // Takes the latest run's new end and peak.
@@ -79,22 +84,22 @@ pub fn EventLog.extend_run(edit self, end: SampleNumber, peak: F32) {
   claim identical(@all, extended(old @all, end, peak))
 
   @all = proof_only(extended(@all, end, peak))
-  grow(edit @slots[@newest], end, peak, edit @highest)
+  @slots[@newest].grow(end, peak)
+  @has_grown = true
 }
 
-fn grow(edit latest: Entry, end: SampleNumber, peak: F32, edit highest: Entry?) {
-  latest.end = end
-  if peak > latest.peak { latest.peak = peak }
+fn Entry.grow(edit self, end: SampleNumber, peak: F32) {
+  claim @end == end
 
-  // An earlier event wins a tie, but a copy of this one has to keep up with it.
-  if highest is some(other) and other.start != latest.start and other.peak >= latest.peak { return }
-  highest = latest
+  @end = end
+  if peak > @peak { @peak = peak }
 }
 
 // This leaves the ring alone, so that an event which carries on isn't counted again.
 pub fn EventLog.clear(edit self) {
   @since_clear = 0
-  @highest = none
+  @has_grown = false
+  @worst_earlier = none
 }
 
 // Returns an event that's still kept. No run that's yet to end can start before `next_start`.
@@ -114,7 +119,15 @@ pub fn EventLog.worst(self, next_start: SampleNumber) -> Event? {
     any span in @all { event.shows(span, next_start, @gap) }
   }
 
-  @shown(try @highest, next_start)
+  @shown(try @worst_entry(), next_start)
+}
+
+fn EventLog.worst_entry(self) -> Entry? {
+  if not @has_grown { return none }
+  latest = @slots[@newest]
+
+  // The earlier event wins a tie.
+  if @worst_earlier is some(earlier) and earlier.peak >= latest.peak { earlier } else { latest }
 }
 
 fn EventLog.shown(self, entry: Entry, next_start: SampleNumber) -> Event {
@@ -134,7 +147,7 @@ fn EventLog.reaches(self, entry: Entry, start: SampleNumber) -> Bool { start - e
 
 pub spec fn EventLog.latest_end(self) -> Int { @slots[@newest].end }
 
-pub spec fn EventLog.has_worst(self) -> Bool { @highest is not none }
+pub spec fn EventLog.has_worst(self) -> Bool { @has_grown }
 
 pub spec fn EventLog.capacity(self) -> Int { @slots.size }
 
