@@ -129,7 +129,13 @@ These hold for any samples and settings.
 - A reading's count is exactly the number of runs that have reached `overload_run` since the last clear, up to the largest Int, where it stays. It's latched exactly if a sample since then was in a run that had reached that length, so only a clear opens it.
 - A NaN or an infinity does just what a 0 would to the bar and the averages, whatever follows it.
 - A restart makes `long_term` none. Whatever calls came before or follow, it's then exactly what a new meter with the same settings would show for only that channel's later samples (restart_laws.stet).
-- A restart changes no other reading on any channel, then or after any later calls.
+- A restart changes no other reading and no event on any channel, then or after any later calls.
+- There's a worst event exactly when the latch is closed.
+- `event` gives an event for just the latest `events_kept` numbers.
+
+These hold for a channel's first 2^63 - 1 samples, which is 6 million years at 48 kHz. The gap is `event_gap`, rounded as the hold is.
+- `event_count`, and the `start`, `length`, `peak` and `runs` of every event that you're shown, are exactly what the channel's samples call for, whatever clears and restarts came between. Every counted run is in exactly one event (core/spans.stet).
+- Once an event is over, it's the same whenever you see it again, by its number or as the worst (event_laws.stet).
 
 The compiler also checks that feeding, reading, clearing and restarting never allocate, except in a JavaScript build.
 
@@ -139,4 +145,5 @@ The compiler also checks that feeding, reading, clearing and restarting never al
 - The values of `bar`, `rms` and `long_term`, which are compared with a slow model at rates from 3 Hz to 2 MHz, and that they stay finite.
 - That the time constants and the stretches last as long as you set.
 - That a peak is no higher than it should be, that it's let go in time, and how it sinks. These are compared with a slow model too.
-- The defaults, the example above, and `decibels`.
+- Which event is the worst, a reading's `events`, and that an event is over as soon as nothing could add to it. These have a slow model as well.
+- The defaults, the examples above, and `decibels`.
