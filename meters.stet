@@ -148,6 +148,18 @@ pub fn Meter.restart_long_term(edit self, channel: Int) {
   @channels[channel].restart_long_term()
 }
 
+// Ends a channel's latest event, if it has one, so that the next run to be counted begins a new
+// one. The event is over at once, unless the channel's last sample was in one of its runs. The next
+// sample could carry that run on, so the event is then over when the run stops.
+pub fn Meter.end_event(edit self, channel: Int) {
+  require 0 <= channel < @channel_count()
+
+  claim never allocates
+  claim only_changed(channel, old self, self)
+
+  @channels[channel].end_event()
+}
+
 // Returns how many decibels a level is above `reference`. Silence is minus infinity.
 pub fn decibels(level: F64, reference: F64 = 1.0) -> F64 { 20.0 * (level / reference).log10() }
 

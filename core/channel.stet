@@ -82,6 +82,8 @@ pub fn Channel.clear_overloads(edit self) {
 
 pub fn Channel.restart_long_term(edit self) { @long_term.restart() }
 
+pub fn Channel.end_event(edit self) { @overloads.end_event() }
+
 pub fn Channel.reading(self) -> Reading {
   Reading {
     bar: @bar.value,

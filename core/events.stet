@@ -33,6 +33,8 @@ pub type EventLog {
   // that has, as the ring may drop it.
   has_grown: Bool = false,
   worst_earlier: Entry? = none,
+  // The events that start before this sample have been ended, and take no more runs.
+  pub readonly ended_before: SampleNumber = 0,
   // Every event that there has been.
   pub readonly all: ProofOnly<List<Span>> = proof_only([]),
 }
@@ -102,6 +104,8 @@ pub fn EventLog.clear(edit self) {
   @worst_earlier = none
 }
 
+pub fn EventLog.end_latest(edit self) { @ended_before = @slots[@newest].end }
+
 // Returns an event that's still kept. No run that's yet to end can start before `next_start`.
 pub fn EventLog.get(self, number: Int, next_start: SampleNumber) -> Event? {
   claim (result is not none) == (max(@all.size - @capacity(), 0) <= number < @all.size)
@@ -140,8 +144,12 @@ fn EventLog.shown(self, entry: Entry, next_start: SampleNumber) -> Event {
   }
 }
 
-// Whether a run that starts there is near enough to join an event.
-fn EventLog.reaches(self, entry: Entry, start: SampleNumber) -> Bool { start - entry.end <= @gap }
+// Whether a run that starts there belongs to an event.
+fn EventLog.reaches(self, entry: Entry, start: SampleNumber) -> Bool {
+  // An event that's been ended still gets the rest of a run that it already has.
+  if entry.start < @ended_before { return start < entry.end }
+  start - entry.end <= @gap
+}
 
 // The claims on a log are written in terms of these definitions.
 

@@ -85,6 +85,9 @@ pub fn Overloads.clear(edit self) {
   @history = proof_only(History { ..@history, cleared_at: @history.samples.size })
 }
 
+// This leaves `run` alone too, so that each run is still counted once and is whole in one event.
+pub fn Overloads.end_event(edit self) { @log.end_latest() }
+
 pub fn Overloads.event(self, number: Int) -> Event? { @log.get(number, @run_start) }
 
 pub fn Overloads.worst_event(self) -> Event? { @log.worst(@run_start) }
