@@ -4,8 +4,8 @@
 import meters { Event, Meter, Settings }
 import random { Rng }
 
-// One channel's samples, and how many of them came before its last clear.
-data Recording { samples: List<F32> = [], cleared_at: Int = 0 }
+// One channel's samples, and how many of them came before its last clear and before each end.
+data Recording { samples: List<F32> = [], cleared_at: Int = 0, ends: List<Int> = [] }
 
 data Run { first: Int, last: Int }
 
@@ -23,24 +23,28 @@ fn runs_in(samples: [F32], settings: Settings) -> List<Run> {
 }
 
 // Each event's runs. One sample lasts a millisecond.
-fn groups_in(samples: [F32], settings: Settings) -> List<List<Run>> {
+fn groups_in(samples: [F32], ends: [Int], settings: Settings) -> List<List<Run>> {
   gap = settings.event_gap.micros().ceil_div(1000)
   runs = runs_in(samples, settings)
+
+  // The next run to be counted after an end begins a new event.
+  firsts = ends.filter_map(at => runs.find_where(run => run.first + settings.overload_run > at))
+
   var groups = List<List<Run>>()
   for i, run in runs {
-    if i == 0 or run.first - runs[i - 1].last - 1 > gap { groups.push([]) }
+    if i == 0 or firsts.has(i) or run.first - runs[i - 1].last - 1 > gap { groups.push([]) }
     groups[groups.size - 1].push(run)
   }
 
   groups
 }
 
-fn events_in(samples: [F32], settings: Settings) -> List<Event> {
+fn events_in(samples: [F32], ends: [Int], settings: Settings) -> List<Event> {
   // If anything could add to an event, then overloading from now on does.
-  later = groups_in(samples + List.filled(settings.overload_run, F32.infinity()), settings)
+  later = groups_in(samples + List.filled(settings.overload_run, F32.infinity()), ends, settings)
 
   var events = List<Event>()
-  for number, runs in groups_in(samples, settings) {
+  for number, runs in groups_in(samples, ends, settings) {
     inside = runs.flat_map(run => copy samples[run.first..run.last + 1])
     events.push(Event {
       start: runs[0].first,
@@ -55,7 +59,7 @@ fn events_in(samples: [F32], settings: Settings) -> List<Event> {
 }
 
 fn expect_agreement(meter: Meter, channel: Int, recording: Recording, settings: Settings) {
-  events = events_in(recording.samples, settings)
+  events = events_in(recording.samples, recording.ends, settings)
   expect meter.event_count(channel) == events.size
   for number in -1..=events.size {
     if max(events.size - settings.events_kept, 0) <= number < events.size {
@@ -65,7 +69,7 @@ fn expect_agreement(meter: Meter, channel: Int, recording: Recording, settings: 
     }
   }
 
-  groups = groups_in(recording.samples, settings)
+  groups = groups_in(recording.samples, recording.ends, settings)
   expect meter.reading(channel).events
     == groups.count(runs => runs[0].first + settings.overload_run > recording.cleared_at)
 
@@ -82,7 +86,7 @@ fn any_sample(edit rng: Rng, loud_share: F64) -> F32 {
   [F32.nan(), 1.0, -1.0, 2.0, -3.0, 3.0, 4.5][rng.below(7)]
 }
 
-test "events agree with slow ones after any feeds, clears and restarts" (seed: u32) {
+test "events agree with slow ones after any feeds, clears, restarts and ends" (seed: u32) {
   var rng = random.new(seed)
   settings = Settings {
     sample_rate: 1000.0,
@@ -95,6 +99,7 @@ test "events agree with slow ones after any feeds, clears and restarts" (seed: u
 
   loud_share = 0.2 + 0.6 * rng.float()
   longest_block = [1, 1, 6][rng.below(3)]
+  end_share = [0.0, 0.1, 0.4][rng.below(3)]
   var meter = Meter.new(settings), dealt = 0
   var recordings = List.filled(settings.channels, Recording {})
   for _ in 0..120 {
@@ -117,6 +122,11 @@ test "events agree with slow ones after any feeds, clears and restarts" (seed: u
           dealt += 1
         }
       }
+    }
+
+    if rng.float() < end_share {
+      meter.end_event(channel)
+      recordings[channel].ends.push(recordings[channel].samples.size)
     }
 
     for shown, recording in recordings { expect_agreement(meter, shown, recording, settings) }

@@ -139,6 +139,29 @@ test "a restart gives a new meter's long-term level, and changes no other readin
   }
 }
 
+test "an end changes no reading but its own channel's later count of events" (seed: u32) {
+  var rng = random.new(seed)
+  settings = any_settings(edit rng)
+  channel = rng.below(settings.channels)
+
+  var meter = Meter.new(settings), never_ended = Meter.new(settings)
+  for block in any_blocks(edit rng, any_signal(edit rng, 1500)) {
+    if rng.below(2) == 0 {
+      before = meter.reading(channel)
+      meter.end_event(channel)
+      expect meter.reading(channel) == before
+    }
+
+    meter.feed(block)
+    never_ended.feed(block)
+    for other in 0..settings.channels {
+      var expected = never_ended.reading(other)
+      if other == channel { expected.events = meter.event_count(channel) }
+      expect meter.reading(other) == expected
+    }
+  }
+}
+
 test "any steady level is silent at the noise floor, and heard just above it" (seed: u32) {
   // Random bits give powers that round as they're added, which a generated F32's seldom do.
   var rng = random.new(seed)
