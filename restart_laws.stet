@@ -8,6 +8,7 @@ type Call =
   | feed_channel(Size, List<F32>)
   | clear_overloads(Size)
   | restart_long_term(Size)
+  | end_event(Size)
 
 // A channel's long-term level is a new meter's, for just its own samples since its last restart.
 pub proof fn restart_forgets(settings: Settings, calls: [Call], channel: Size) {
@@ -52,6 +53,7 @@ fn called(take meter: Meter, call: Call) -> Meter {
     :feed_channel(channel, block) => if channel < count { meter.feed_channel(channel, block) }
     :clear_overloads(channel) => if channel < count { meter.clear_overloads(channel) }
     :restart_long_term(channel) => if channel < count { meter.restart_long_term(channel) }
+    :end_event(channel) => if channel < count { meter.end_event(channel) }
   }
 
   meter

@@ -7,7 +7,10 @@ import ./long_term { LongTerm }
 import ./overloads { Overloads, matches_history }
 import ./peak { Peak, covers_recent }
 import ./settings { InvalidSetting, Settings, is_rounded_up }
-import ./spans { Span, events_are_apart, events_in, events_only_grow, run_length }
+import ./spans {
+  Span, ends_carry_on, events_are_apart, events_in, events_only_grow, gap_after,
+  later_ends_are_ignored, run_length,
+}
 
 // What one channel shows. Levels are in the samples' own unit, and are never negative.
 pub data Reading {
@@ -107,6 +110,9 @@ pub fn Channel.worst_event(self) -> Event? { @overloads.worst_event() }
 // Every sample that the channel has been given.
 spec fn Channel.received(self) -> [F32] { @peak.samples }
 
+// How many of them came before each call of `end_event`.
+spec fn Channel.ends(self) -> [Int] { @overloads.history.ends }
+
 // Whether a reading's peak covers all that's within the hold time, and its overloads are exact.
 pub spec fn Channel.is_shown_by(self, reading: Reading) -> Bool {
   covers_recent(reading.peak, @received(), @peak.hold)
@@ -121,7 +127,7 @@ pub spec fn Channel.is_numbered(self) -> Bool { @received().size <= Int.max_valu
 
 // Every event in the samples that the channel has been given.
 spec fn Channel.true_events(self) -> [Span] {
-  events_in(@received(), @overloads.level, @overloads.shortest_run, @overloads.log.gap)
+  events_in(@received(), @ends(), @overloads.level, @overloads.shortest_run, @overloads.log.gap)
 }
 
 pub spec fn Channel.true_event_count(self) -> Int { @true_events().size }
@@ -132,11 +138,14 @@ pub spec fn Channel.events_kept(self) -> Int { @overloads.log.capacity() }
 pub spec fn Channel.is_true_event(self, number: Int, event: Event) -> Bool {
   // Any overloaded samples at the end may yet become a run.
   next_start = @received().size - run_length(@received(), @overloads.level)
-  @true_events().get(number) is some(span) and event.shows(span, next_start, @overloads.log.gap)
+  span = @true_events().get(number) else return false
+  gap = gap_after(span, @received().size, @ends(), @overloads.shortest_run, @overloads.log.gap)
+  event.shows(span, next_start, gap)
 }
 
 pub spec fn Channel.is_new_from(self, settings: Settings) -> Bool {
   @received().size == 0
+    and @ends().size == 0
     and @has_empty_long_term()
     and is_rounded_up(@peak.hold, settings.peak_hold, settings.sample_rate)
     and @overloads.level == settings.overload_level
@@ -151,6 +160,7 @@ pub spec fn Channel.is_cleared_from(self, before: Channel) -> Bool {
     and @has_rules_of(before)
     and @has_averages_of(before)
     and identical(@peak, before.peak)
+    and @ends() == before.ends()
 }
 
 // Whether this is `before` with its long-term level restarted, and nothing else changed.
@@ -191,6 +201,7 @@ pub spec fn Channel.carries_on_from(self, before: Channel) -> Bool {
   @has_rules_of(before)
     and size <= @received().size
     and identical(@received()[..size], before.received())
+    and ends_carry_on(before.ends(), @ends(), size)
 }
 
 // An event that's over is the only later one with its number or its start.
@@ -209,10 +220,19 @@ pub proof fn over_stays_true(before: Channel, after: Channel, event: Event, agai
   }
 
   rules = after.overloads
-  events_are_apart(after.received(), rules.level, rules.shortest_run, rules.log.gap)
+  later_ends_are_ignored(
+    before.received(),
+    before.ends(),
+    after.ends(),
+    rules.level,
+    rules.shortest_run,
+    rules.log.gap,
+  )
+  events_are_apart(after.received(), after.ends(), rules.level, rules.shortest_run, rules.log.gap)
   events_only_grow(
     after.received(),
     before.received().size,
+    after.ends(),
     rules.level,
     rules.shortest_run,
     rules.log.gap,
@@ -222,6 +242,7 @@ pub proof fn over_stays_true(before: Channel, after: Channel, event: Event, agai
 // What the channel becomes if it's given these samples one at a time.
 pub spec fn Channel.after(self, samples: [F32]) -> Channel {
   claim identical(result.received(), @received() + samples) and result.has_rules_of(self)
+  claim result.ends() == @ends()
 
   // No samples can undo an overload.
   claim result.overloads.history.cleared_at == @overloads.history.cleared_at

@@ -43,6 +43,8 @@ pub type EventLog {
     and 0 <= since_clear <= count <= slots[newest].end
   claim @count == @all.size
   claim if @has_grown { @count > 0 }
+  claim @ended_before <= @slots[@newest].end
+  claim if @count == 0 { @slots[@newest].end == 0 }
   claim if @count > 0 { @slots[@newest].stores(@all[@count - 1]) }
   claim every slot, entry in @slots {
     number = @count - 1 - age_in(slot, @newest, @slots.size)
@@ -62,7 +64,9 @@ pub fn EventLog.new(gap: Size, kept: Size) -> EventLog {
 pub fn EventLog.add_run(edit self, start: SampleNumber, end: SampleNumber, peak: F32) {
   proved require start <= end, max(@latest_end(), 1) <= end
 
-  claim identical(@all, with_run(old @all, Span { start, end, peak, runs: 1 }, @gap))
+  spec gap = old @gap_for(@slots[@newest].start)
+
+  claim identical(@all, with_run(old @all, Span { start, end, peak, runs: 1 }, gap))
 
   if @count == 0 or not @reaches(@slots[@newest], start) {
     @worst_earlier = @worst_entry()
@@ -72,7 +76,7 @@ pub fn EventLog.add_run(edit self, start: SampleNumber, end: SampleNumber, peak:
     @since_clear += 1
   }
 
-  @all = proof_only(with_run(@all, Span { start, end, peak, runs: 1 }, @gap))
+  @all = proof_only(with_run(@all, Span { start, end, peak, runs: 1 }, gap))
   edit latest = @slots[@newest]
   latest.runs = latest.runs.saturating_add(1)
   latest.grow(end, peak)
@@ -109,7 +113,9 @@ pub fn EventLog.end_latest(edit self) { @ended_before = @slots[@newest].end }
 // Returns an event that's still kept. No run that's yet to end can start before `next_start`.
 pub fn EventLog.get(self, number: Int, next_start: SampleNumber) -> Event? {
   claim (result is not none) == (max(@all.size - @capacity(), 0) <= number < @all.size)
-  claim if result is some(event) { event.shows(@all[number], next_start, @gap) }
+  claim if result is some(event) {
+    event.shows(@all[number], next_start, @gap_for(@all[number].start))
+  }
 
   if not (0 <= number < @count) { return none }
   age = @count - 1 - number
@@ -120,7 +126,7 @@ pub fn EventLog.get(self, number: Int, next_start: SampleNumber) -> Event? {
 pub fn EventLog.worst(self, next_start: SampleNumber) -> Event? {
   claim (result is not none) == @has_worst()
   claim if result is some(event) {
-    any span in @all { event.shows(span, next_start, @gap) }
+    any span in @all { event.shows(span, next_start, @gap_for(span.start)) }
   }
 
   @shown(try @worst_entry(), next_start)
@@ -144,11 +150,11 @@ fn EventLog.shown(self, entry: Entry, next_start: SampleNumber) -> Event {
   }
 }
 
-// Whether a run that starts there belongs to an event.
+// Whether a run that starts there is near enough to join an event.
 fn EventLog.reaches(self, entry: Entry, start: SampleNumber) -> Bool {
-  // An event that's been ended still gets the rest of a run that it already has.
-  if entry.start < @ended_before { return start < entry.end }
-  start - entry.end <= @gap
+  // With no gap, an event that's been ended gets only the rest of a run that it already has.
+  gap = if entry.start < @ended_before { 0 } else { @gap }
+  start - entry.end <= gap
 }
 
 // The claims on a log are written in terms of these definitions.
@@ -158,6 +164,11 @@ pub spec fn EventLog.latest_end(self) -> Int { @slots[@newest].end }
 pub spec fn EventLog.has_worst(self) -> Bool { @has_grown }
 
 pub spec fn EventLog.capacity(self) -> Int { @slots.size }
+
+// The gap that the event with this start now allows.
+spec fn EventLog.gap_for(self, start: Int) -> Int {
+  if start < @ended_before { 0 } else { @gap }
+}
 
 // Whether an event is exactly this span, and is over just if the next run can't join it.
 internal spec fn Event.shows(self, span: Span, next_start: Int, gap: Int) -> Bool {

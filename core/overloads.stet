@@ -1,7 +1,10 @@
 // Counts runs of overloaded samples, latches them until they're cleared, and logs them as events.
 
 import ./events { Event, EventLog, SampleNumber }
-import ./spans { events_in, peak_from, run_length, run_lengths, sample_is_added }
+import ./spans {
+  events_are_apart, events_in, later_ends_are_ignored, peak_from, run_length, run_lengths,
+  sample_is_added,
+}
 
 pub type Overloads {
   pub readonly level: F32,
@@ -17,7 +20,8 @@ pub type Overloads {
   pub readonly log: EventLog,
   pub readonly count: Int = 0,
   pub readonly is_latched: Bool = false,
-  pub readonly history: ProofOnly<History> = proof_only(History { samples: [], cleared_at: 0 }),
+  pub readonly history: ProofOnly<History> =
+    proof_only(History { samples: [], cleared_at: 0, ends: [] }),
 } where 0 <= run <= shortest_run and shortest_run >= 1
   claim 0 <= @history.cleared_at <= @history.samples.size
   claim @run == min(run_length(@history.samples, @level), @shortest_run)
@@ -31,7 +35,14 @@ pub type Overloads {
       and identical(@run_peak, peak_from(@history.samples, @run_start))
   }
   claim if @position == @history.samples.size {
-    identical(@log.all, events_in(@history.samples, @level, @shortest_run, @log.gap))
+    identical(@log.all, events_in(@history.samples, @history.ends, @level, @shortest_run, @log.gap))
+  }
+  claim every at in @history.ends { at <= @history.samples.size }
+  claim if @position == @history.samples.size {
+    every span in @log.all {
+      (span.start < @log.ended_before)
+        == any at in @history.ends { span.start + @shortest_run <= at }
+    }
   }
 
 pub fn Overloads.new(level: F32, shortest_run: Int, gap: Size, kept: Size) -> Overloads {
@@ -46,7 +57,7 @@ pub fn Overloads.add(edit self, sample: F32) {
   // No sample can undo an overload.
   claim @count >= old @count and if old @is_latched { @is_latched }
 
-  proof sample_is_added(@history.samples, sample, @level, @shortest_run, @log.gap)
+  proof sample_is_added(@history.samples, sample, @history.ends, @level, @shortest_run, @log.gap)
   @history = proof_only(History { ..@history, samples: @history.samples + [sample] })
 
   // Sample numbers stop at the largest Int, since an Event can't show more and this mustn't panic.
@@ -86,14 +97,25 @@ pub fn Overloads.clear(edit self) {
 }
 
 // This leaves `run` alone too, so that each run is still counted once and is whole in one event.
-pub fn Overloads.end_event(edit self) { @log.end_latest() }
+pub fn Overloads.end_event(edit self) {
+  spec ends = old @history.ends + [old @history.samples.size]
+
+  claim identical(@history, History { ..old @history, ends })
+
+  proof events_are_apart(@history.samples, @history.ends, @level, @shortest_run, @log.gap)
+  proof later_ends_are_ignored(
+    @history.samples, @history.ends, ends, @level, @shortest_run, @log.gap,
+  )
+  @history = proof_only(History { ..@history, ends })
+  @log.end_latest()
+}
 
 pub fn Overloads.event(self, number: Int) -> Event? { @log.get(number, @run_start) }
 
 pub fn Overloads.worst_event(self) -> Event? { @log.worst(@run_start) }
 
-// Every sample so far, and how many of them came before the last clear.
-pub spec data History { samples: List<F32>, cleared_at: Int }
+// Every sample so far, and how many of them came before the last clear and before each end.
+pub spec data History { samples: List<F32>, cleared_at: Int, ends: List<Int> }
 
 // Whether a count and a latch are exactly what the samples since the last clear call for.
 pub spec fn matches_history(

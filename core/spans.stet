@@ -18,17 +18,44 @@ pub spec fn run_lengths(samples: [F32], from: Int, level: F32) -> [Int] {
   run_lengths(samples[..samples.size - 1], from, level) + [run_length(samples, level)]
 }
 
-// All the events in some samples, oldest first.
-pub spec fn events_in(samples: [F32], level: F32, shortest_run: Int, gap: Int) -> [Span] {
+// All the events in some samples, oldest first. `ends` has how many samples came before each call
+// of `end_event`.
+pub spec fn events_in(
+  samples: [F32],
+  ends: [Int],
+  level: F32,
+  shortest_run: Int,
+  gap: Int,
+) -> [Span] {
   if samples.size == 0 { return [] }
   length = run_length(samples, level)
   if length < max(shortest_run, 1) {
-    return events_in(samples[..samples.size - 1], level, shortest_run, gap)
+    return events_in(samples[..samples.size - 1], ends, level, shortest_run, gap)
   }
 
   start = samples.size - length
   run = Span { start, end: samples.size, peak: peak_from(samples, start), runs: 1 }
-  with_run(events_in(samples[..start], level, shortest_run, gap), run, gap)
+  earlier = events_in(samples[..start], ends, level, shortest_run, gap)
+  counted_at = start + shortest_run - 1
+  with_run(earlier, run, latest_gap(earlier, counted_at, ends, shortest_run, gap))
+}
+
+// How far from an event a run may be and still join it, as sample number `now` arrives. That's 0 if
+// there's been an end since its first run was counted, and any two runs are further apart than
+// that.
+pub spec fn gap_after(event: Span, now: Int, ends: [Int], shortest_run: Int, gap: Int) -> Int {
+  is_ended = any at in ends { event.start + shortest_run <= at <= now }
+  if is_ended { 0 } else { gap }
+}
+
+spec fn latest_gap(events: [Span], now: Int, ends: [Int], shortest_run: Int, gap: Int) -> Int {
+  latest = events.last() else return gap
+  gap_after(latest, now, ends, shortest_run, gap)
+}
+
+// Whether `later` has all of `ends`, and any others came after at least `size` samples.
+pub spec fn ends_carry_on(ends: [Int], later: [Int], size: Int) -> Bool {
+  every at in ends { later.has(at) } and every at in later { at >= size or ends.has(at) }
 }
 
 // A run joins the latest event if it's near enough, and otherwise begins a new one.
@@ -74,6 +101,7 @@ pub spec fn higher(peak: F32, other: F32) -> F32 {
 pub proof fn run_is_in_one_event(
   samples: [F32],
   end: Int,
+  ends: [Int],
   level: F32,
   shortest_run: Int,
   gap: Int,
@@ -82,7 +110,7 @@ pub proof fn run_is_in_one_event(
   require 1 <= shortest_run <= run_length(samples[..end], level)
 
   spec start = end - run_length(samples[..end], level)
-  spec all = events_in(samples, level, shortest_run, gap)
+  spec all = events_in(samples, ends, level, shortest_run, gap)
 
   claim any number, span in all {
     span.start <= start
@@ -90,103 +118,154 @@ pub proof fn run_is_in_one_event(
       and every i, other in all { i == number or other.end <= start or end <= other.start }
   }
 
-  events_are_apart(samples, level, shortest_run, gap)
-  events_are_apart(samples[..end][..start], level, shortest_run, gap)
-  events_only_grow(samples, end, level, shortest_run, gap)
-  latest = events_in(samples[..end], level, shortest_run, gap).size - 1
+  events_are_apart(samples, ends, level, shortest_run, gap)
+  events_are_apart(samples[..end][..start], ends, level, shortest_run, gap)
+  events_only_grow(samples, end, ends, level, shortest_run, gap)
+  latest = events_in(samples[..end], ends, level, shortest_run, gap).size - 1
   prove latest >= 0 and all[latest].start <= start and end <= all[latest].end
 }
 
 // The events' `runs` add up to the number of runs that were counted.
-pub proof fn runs_add_up(samples: [F32], level: F32, shortest_run: Int, gap: Int) {
+pub proof fn runs_add_up(samples: [F32], ends: [Int], level: F32, shortest_run: Int, gap: Int) {
   require shortest_run >= 1
 
-  claim events_in(samples, level, shortest_run, gap).sum(span => span.runs)
+  claim events_in(samples, ends, level, shortest_run, gap).sum(span => span.runs)
     == run_lengths(samples, 0, level).count(length => length == shortest_run)
 
   if samples.last() is some(last) {
     earlier = samples[..samples.size - 1]
     prove identical(earlier + [last], samples)
-    runs_add_up(earlier, level, shortest_run, gap)
-    sample_is_added(earlier, last, level, shortest_run, gap)
+    runs_add_up(earlier, ends, level, shortest_run, gap)
+    sample_is_added(earlier, last, ends, level, shortest_run, gap)
   }
 }
 
 // What one more sample does to the events.
-pub proof fn sample_is_added(samples: [F32], sample: F32, level: F32, shortest_run: Int, gap: Int) {
+pub proof fn sample_is_added(
+  samples: [F32],
+  sample: F32,
+  ends: [Int],
+  level: F32,
+  shortest_run: Int,
+  gap: Int,
+) {
   require shortest_run >= 1
 
   spec all = samples + [sample]
   spec length = run_length(all, level)
   spec start = all.size - length
   spec peak = peak_from(all, start)
-  spec before = events_in(samples, level, shortest_run, gap)
-  spec after = events_in(all, level, shortest_run, gap)
+  spec before = events_in(samples, ends, level, shortest_run, gap)
+  spec after = events_in(all, ends, level, shortest_run, gap)
 
   claim if length < shortest_run { identical(after, before) }
   claim if length == shortest_run {
-    identical(after, with_run(before, Span { start, end: all.size, peak, runs: 1 }, gap))
+    allowed = latest_gap(before, samples.size, ends, shortest_run, gap)
+    identical(after, with_run(before, Span { start, end: all.size, peak, runs: 1 }, allowed))
   }
 
   claim if length > shortest_run { identical(after, extended(before, all.size, peak)) }
 
-  if length == shortest_run { burst_is_ignored(samples, level, shortest_run, gap) }
+  if length == shortest_run { burst_is_ignored(samples, ends, level, shortest_run, gap) }
 }
 
 // A burst that's too short to be a run changes no event.
-proof fn burst_is_ignored(samples: [F32], level: F32, shortest_run: Int, gap: Int) {
+proof fn burst_is_ignored(samples: [F32], ends: [Int], level: F32, shortest_run: Int, gap: Int) {
   require run_length(samples, level) < shortest_run
 
   spec start = samples.size - run_length(samples, level)
 
   claim identical(
-    events_in(samples, level, shortest_run, gap),
-    events_in(samples[..start], level, shortest_run, gap),
+    events_in(samples, ends, level, shortest_run, gap),
+    events_in(samples[..start], ends, level, shortest_run, gap),
   )
 
   if start < samples.size {
-    burst_is_ignored(samples[..samples.size - 1], level, shortest_run, gap)
+    burst_is_ignored(samples[..samples.size - 1], ends, level, shortest_run, gap)
   }
 }
 
-// Events lie within the samples, in order, with more than the gap between them.
-pub proof fn events_are_apart(samples: [F32], level: F32, shortest_run: Int, gap: Int) {
+// An end doesn't change how the samples before it were gathered.
+pub proof fn later_ends_are_ignored(
+  samples: [F32],
+  ends: [Int],
+  later: [Int],
+  level: F32,
+  shortest_run: Int,
+  gap: Int,
+) {
+  require shortest_run >= 1, ends_carry_on(ends, later, samples.size)
+
+  claim identical(
+    events_in(samples, later, level, shortest_run, gap),
+    events_in(samples, ends, level, shortest_run, gap),
+  )
+
+  length = run_length(samples, level)
+  if length >= shortest_run {
+    later_ends_are_ignored(samples[..samples.size - length], ends, later, level, shortest_run, gap)
+  } else if samples.size > 0 {
+    later_ends_are_ignored(samples[..samples.size - 1], ends, later, level, shortest_run, gap)
+  }
+}
+
+// Events lie within the samples, in order, with an end or more than the gap between them.
+pub proof fn events_are_apart(
+  samples: [F32],
+  ends: [Int],
+  level: F32,
+  shortest_run: Int,
+  gap: Int,
+) {
   require gap >= 0
 
-  spec all = events_in(samples, level, shortest_run, gap)
+  spec all = events_in(samples, ends, level, shortest_run, gap)
 
   claim every span in all { 0 <= span.start < span.end <= samples.size }
+  claim every span in all { span.start + shortest_run <= span.end }
   claim every j in 0..all.size {
-    every i in 0..j { all[i].end + gap < all[j].start }
+    counted_at = all[j].start + shortest_run - 1
+    every i in 0..j {
+      all[i].end + gap_after(all[i], counted_at, ends, shortest_run, gap) < all[j].start
+    }
   }
 
   length = run_length(samples, level)
   if length >= max(shortest_run, 1) {
-    events_are_apart(samples[..samples.size - length], level, shortest_run, gap)
+    events_are_apart(samples[..samples.size - length], ends, level, shortest_run, gap)
   } else if samples.size > 0 {
-    events_are_apart(samples[..samples.size - 1], level, shortest_run, gap)
+    events_are_apart(samples[..samples.size - 1], ends, level, shortest_run, gap)
   }
 }
 
 // The samples from `cut` on can only lengthen an event, and only if it wasn't over by then.
-pub proof fn events_only_grow(samples: [F32], cut: Int, level: F32, shortest_run: Int, gap: Int) {
+pub proof fn events_only_grow(
+  samples: [F32],
+  cut: Int,
+  ends: [Int],
+  level: F32,
+  shortest_run: Int,
+  gap: Int,
+) {
   require 0 <= cut <= samples.size, shortest_run >= 1, gap >= 0
 
-  spec before = events_in(samples[..cut], level, shortest_run, gap)
-  spec after = events_in(samples, level, shortest_run, gap)
+  spec before = events_in(samples[..cut], ends, level, shortest_run, gap)
+  spec after = events_in(samples, ends, level, shortest_run, gap)
   spec next_start = cut - run_length(samples[..cut], level)
 
   claim next_start <= samples.size - run_length(samples, level) and before.size <= after.size
   claim every i, span in before { after[i].start == span.start and after[i].end >= span.end }
   claim every i, span in before {
-    if next_start - span.end > gap { identical(after[i], span) }
+    if next_start - span.end > gap_after(span, cut, ends, shortest_run, gap) {
+      identical(after[i], span)
+    }
   }
 
   if cut < samples.size {
     earlier = samples[..samples.size - 1]
     last = samples[samples.size - 1]
-    events_only_grow(earlier, cut, level, shortest_run, gap)
-    events_are_apart(earlier, level, shortest_run, gap)
-    sample_is_added(earlier, last, level, shortest_run, gap)
+    events_only_grow(earlier, cut, ends, level, shortest_run, gap)
+    events_are_apart(earlier, ends, level, shortest_run, gap)
+    sample_is_added(earlier, last, ends, level, shortest_run, gap)
   }
 }
