@@ -25,7 +25,7 @@ pub proof fn over_is_final(
   channel_carries_on(meter, channel, later)
   if meter.look_up(channel, first) is some(event)
       and meter.after(later).look_up(channel, second) is some(again) {
-    channels.over_stays_true(
+    channels.event_carries_on(
       meter.channels[channel],
       meter.after(later).channels[channel],
       event,

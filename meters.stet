@@ -6,7 +6,7 @@ pub module
 must not panic
 must terminate
 
-part event_laws, laws, restart_laws
+part end_laws, event_laws, laws, restart_laws
 
 import ./core/channel as channels { Channel }
 import ./core/events
@@ -154,7 +154,17 @@ pub fn Meter.restart_long_term(edit self, channel: Int) {
 pub fn Meter.end_event(edit self, channel: Int) {
   require 0 <= channel < @channel_count()
 
+  spec before = old self
+  spec own = before.channels[channel]
+  spec latest = before.event_count(channel) - 1
+
   claim never allocates
+  claim identical(@reading(channel), before.reading(channel))
+  claim @event_count(channel) == before.event_count(channel)
+  claim if own.is_numbered() and before.event(channel, latest) is some(event) {
+    identical(@event(channel, latest), some(Event { ..event, is_over: not own.is_in_run() }))
+  }
+
   claim only_changed(channel, old self, self)
 
   @channels[channel].end_event()

@@ -125,6 +125,11 @@ pub spec fn Channel.is_shown_by(self, reading: Reading) -> Bool {
 // Whether each sample so far has a number that fits in an Int, as it does for millions of years.
 pub spec fn Channel.is_numbered(self) -> Bool { @received().size <= Int.max_value() }
 
+// Whether the last sample was in a run that's been counted.
+pub spec fn Channel.is_in_run(self) -> Bool {
+  run_length(@received(), @overloads.level) >= @overloads.shortest_run
+}
+
 // Every event in the samples that the channel has been given.
 spec fn Channel.true_events(self) -> [Span] {
   events_in(@received(), @ends(), @overloads.level, @overloads.shortest_run, @overloads.log.gap)
@@ -186,6 +191,12 @@ pub spec fn Channel.has_averages_of(self, other: Channel) -> Bool {
   identical((@bar, @power, @long_term), (other.bar, other.power, other.long_term))
 }
 
+pub spec fn Channel.has_all_but_events_of(self, other: Channel) -> Bool {
+  @has_averages_of(other)
+    and identical(@peak, other.peak)
+    and @overloads.has_runs_of(other.overloads)
+}
+
 spec fn Channel.has_rules_of(self, other: Channel) -> Bool {
   @peak.hold == other.peak.hold
     and identical(@overloads.level, other.overloads.level)
@@ -204,17 +215,18 @@ pub spec fn Channel.carries_on_from(self, before: Channel) -> Bool {
     and ends_carry_on(before.ends(), @ends(), size)
 }
 
-// An event that's over is the only later one with its number or its start.
-pub proof fn over_stays_true(before: Channel, after: Channel, event: Event, again: Event) {
+// A later event with an earlier one's number or start is the same if that was over, and has the
+// same runs if there had just been an end.
+pub proof fn event_carries_on(before: Channel, after: Channel, event: Event, again: Event) {
   require after.carries_on_from(before)
 
   claim every i in 0..before.true_event_count() {
     every j in 0..after.true_event_count() {
-      if event.is_over
-          and before.is_true_event(i, event)
+      if before.is_true_event(i, event)
           and after.is_true_event(j, again)
           and (i == j or again.start == event.start) {
-        identical(again, event)
+        (not event.is_over or identical(again, event))
+          and if before.ends().has(before.received().size) { again.runs == event.runs }
       }
     }
   }
@@ -228,6 +240,7 @@ pub proof fn over_stays_true(before: Channel, after: Channel, event: Event, agai
     rules.shortest_run,
     rules.log.gap,
   )
+  events_are_apart(before.received(), before.ends(), rules.level, rules.shortest_run, rules.log.gap)
   events_are_apart(after.received(), after.ends(), rules.level, rules.shortest_run, rules.log.gap)
   events_only_grow(
     after.received(),

@@ -37,6 +37,9 @@ pub type Overloads {
   claim if @position == @history.samples.size {
     identical(@log.all, events_in(@history.samples, @history.ends, @level, @shortest_run, @log.gap))
   }
+  claim if @position == @history.samples.size and @run < @shortest_run and @log.count > 0 {
+    @log.latest_end() < @run_start
+  }
   claim every at in @history.ends { at <= @history.samples.size }
   claim if @position == @history.samples.size {
     every span in @log.all {
@@ -113,6 +116,14 @@ pub fn Overloads.end_event(edit self) {
 pub fn Overloads.event(self, number: Int) -> Event? { @log.get(number, @run_start) }
 
 pub fn Overloads.worst_event(self) -> Event? { @log.worst(@run_start) }
+
+// Whether the two count and latch runs alike, whatever their events.
+pub spec fn Overloads.has_runs_of(self, other: Overloads) -> Bool {
+  identical(
+    (@level, @shortest_run, @run, @count, @is_latched),
+    (other.level, other.shortest_run, other.run, other.count, other.is_latched),
+  )
+}
 
 // Every sample so far, and how many of them came before the last clear and before each end.
 pub spec data History { samples: List<F32>, cleared_at: Int, ends: List<Int> }

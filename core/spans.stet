@@ -220,6 +220,7 @@ pub proof fn events_are_apart(
   require gap >= 0
 
   spec all = events_in(samples, ends, level, shortest_run, gap)
+  spec length = run_length(samples, level)
 
   claim every span in all { 0 <= span.start < span.end <= samples.size }
   claim every span in all { span.start + shortest_run <= span.end }
@@ -230,7 +231,11 @@ pub proof fn events_are_apart(
     }
   }
 
-  length = run_length(samples, level)
+  // No event touches a burst that has yet to become a run.
+  claim if length < shortest_run {
+    every span in all { span.end < samples.size - length }
+  }
+
   if length >= max(shortest_run, 1) {
     events_are_apart(samples[..samples.size - length], ends, level, shortest_run, gap)
   } else if samples.size > 0 {
@@ -259,6 +264,11 @@ pub proof fn events_only_grow(
     if next_start - span.end > gap_after(span, cut, ends, shortest_run, gap) {
       identical(after[i], span)
     }
+  }
+
+  // One that had been ended can't get another run.
+  claim every i, span in before {
+    if gap_after(span, cut, ends, shortest_run, gap) == 0 { after[i].runs == span.runs }
   }
 
   if cut < samples.size {
