@@ -36,6 +36,7 @@ demo/main.stet draws a meter for a motor that starts, snags and stops, and repor
 | `worst_event(channel)` | Returns the event with the highest peak among those that have begun or grown since the last clear, or none. It's judged and shown whole, even if the log has dropped it. The earliest wins a tie. |
 | `clear_overloads(channel)` | Zeroes `overloads` and `events`, forgets the worst event and opens the latch. It leaves the log alone, and doesn't end an event. A run or an event that carries on closes the latch again, but isn't counted twice. |
 | `restart_long_term(channel)` | Forgets all that `long_term` has taken in, including the unfinished stretch, and changes nothing else. The channel's next sample begins a new stretch. Call it at any time, such as before the next take or shift. |
+| `end_event(channel)` | Ends the latest event without waiting out `event_gap`, so that the next run to be counted begins a new one. The event is over at once, or if one of its runs is still going, when that run stops. It does nothing if there's no event, or the latest is already over. See [Between takes](#between-takes). |
 | `decibels(level, reference = 1.0)` | Converts a level to dB. Silence is minus infinity. |
 
 Samples are `F32`s in any unit, and levels come back in that unit. Channels are numbered from 0, and naming one that the meter doesn't have is a panic. A NaN or an infinity is one overloaded sample like any other, so a lone one doesn't latch if `overload_run` is above 1. The bar and the averages take it as silence.
@@ -61,7 +62,7 @@ A channel takes about 5 KB however long it runs, plus 32 bytes for each dB of a 
 - Samples are measured as they are, with no frequency weighting, offset removal or oversampling. So `long_term` isn't LUFS, and `peak` isn't a true peak.
 
 ## Overload events
-Each half cycle of a stalled motor or a clipped note is a run, so one incident can be hundreds of `overloads`. An event gathers them. As soon as a run is counted, it joins the channel's latest event if no more than `event_gap` lies between them, and otherwise begins a new one. A burst that's too short to be a run is just part of the gap.
+Each half cycle of a stalled motor or a clipped note is a run, so one incident can be hundreds of `overloads`. An event gathers them. As soon as a run is counted, it joins the channel's latest event if no more than `event_gap` lies between them and you haven't ended that event, and otherwise begins a new one. A burst that's too short to be a run is just part of the gap.
 
 | Field | What it shows, up to date after every sample |
 |-|-|
@@ -114,10 +115,24 @@ fn main() {
 
   meter.feed([7.0, 0.0, 0.0])
   print_finished(meter, 0, edit next)  // event 3: at 0.012 s for 0.002 s, peak 7
+
+  // This take clips just before it stops, and the next one clips as it starts.
+  meter.feed([8.0, 0.0])
+  meter.end_event(0)
+  print_finished(meter, 0, edit next)  // event 4: at 0.016 s for 0.001 s, peak 8
+
+  meter.feed([9.0, 0.0])
+  meter.end_event(0)
+  print_finished(meter, 0, edit next)  // event 5: at 0.018 s for 0.001 s, peak 9
 }
 ```
 
-When your samples end, `meter.event(channel, next)` gives any event that's still open.
+### Between takes
+Only samples move time on, so a pause in feeding doesn't end an event. After a take's last block, call `end_event` for each channel and then print, as the example does. It takes up no sample, and doesn't change whose turn it is in `feed`. It isn't a clear, and neither a clear nor a restart undoes it.
+
+**An end doesn't cut a run in two,** since each run is counted once, and is whole in one event.
+- If a take's very last sample is in a counted run, its event takes no more runs, but isn't over until the channel's next sample that isn't overloaded. So the loop doesn't print it yet, and any overloaded samples at the very start of the next take lengthen it. `meter.event(channel, next)` gives it as it stands, like any event that's still open.
+- If a take stops in a burst that's too short to be a run, the event before it is over at once. Should the next take make that burst a run, it begins a new event, which starts where the burst did.
 
 ## What's proved
 These hold for any samples and settings.
@@ -130,14 +145,16 @@ These hold for any samples and settings.
 - A NaN or an infinity does just what a 0 would to the bar and the averages, whatever follows it.
 - A restart makes `long_term` none. Whatever calls came before or follow, it's then exactly what a new meter with the same settings would show for only that channel's later samples (restart_laws.stet).
 - A restart changes no other reading and no event on any channel, then or after any later calls.
+- `end_event` leaves the reading and `event_count` as they were. After any later calls, every reading is what it would have been without it, apart from that channel's `events`, and the other channels are exactly the same (end_laws.stet).
 - There's a worst event exactly when the latch is closed.
 - `event` gives an event for just the latest `events_kept` numbers.
 
 These hold for a channel's first 2^63 - 1 samples, which is 6 million years at 48 kHz. The gap is `event_gap`, rounded as the hold is.
-- `event_count`, and the `start`, `length`, `peak` and `runs` of every event that you're shown, are exactly what the channel's samples call for, whatever clears and restarts came between. Every counted run is in exactly one event (core/spans.stet).
+- `event_count`, and the `start`, `length`, `peak` and `runs` of every event that you're shown, are exactly what the channel's samples and ends call for, whatever clears and restarts came between. Every counted run is in exactly one event (core/spans.stet).
 - Once an event is over, it's the same whenever you see it again, by its number or as the worst (event_laws.stet).
+- `end_event` keeps the latest event's `start`, `length`, `peak` and `runs`, and makes it over unless the channel's last sample was in a counted run. Either way, that event never gets another run, whatever calls follow (end_laws.stet).
 
-The compiler also checks that feeding, reading, clearing and restarting never allocate, except in a JavaScript build.
+The compiler also checks that feeding, reading, clearing, restarting and ending an event never allocate, except in a JavaScript build.
 
 **Checked at run time:** the channel that you name, unless your program proves that it's in range.
 

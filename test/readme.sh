@@ -36,4 +36,6 @@ event 0: at 0.001 s for 0.003 s, peak 3
 event 1 was dropped
 event 2: at 0.009 s for 0.001 s, peak 5
 event 3: at 0.012 s for 0.002 s, peak 7
+event 4: at 0.016 s for 0.001 s, peak 8
+event 5: at 0.018 s for 0.001 s, peak 9
 END
