@@ -106,6 +106,8 @@ pub fn Overloads.end_event(edit self) {
   claim identical(@history, History { ..old @history, ends })
 
   proof events_are_apart(@history.samples, @history.ends, @level, @shortest_run, @log.gap)
+
+  // The events so far stay as they are.
   proof later_ends_are_ignored(
     @history.samples, @history.ends, ends, @level, @shortest_run, @log.gap,
   )
