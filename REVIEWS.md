@@ -24,3 +24,24 @@ I read each sentence of README.md's list against its claims, and tried three sli
 - Making 3 ms at 1,000 Hz four samples. The claims allow the hold and the gap a whole extra sample, which "give or take one part in 10^14" didn't make plain. The committed code does so at a few odd rates: at 1.1 Hz, a gap of 50 s is 56 samples, as the F64 nearest to 1.1 is just above it.
 - Showing an infinite `bar` whenever the latch is closed. The law on NaNs and infinities covers the values that the meter keeps, and not the reading that's made from them.
 - A clear that keeps `events` and an earlier worst event. README.md already calls those only tested.
+
+## 2027-01-08, at 30da1d7
+**No bug found.** This review looked where the one above didn't, and left out what's called proved.
+
+### What I tried
+- Other targets: a caller built as JavaScript and as Wasm, and a second Wasm meter that was fed one sample at a time. Over 3,000 random mixes of settings and calls, all three gave the same 288,750 readings, logs and worst events, bit for bit.
+- Known answers: sines at 8 to 192 kHz, NOTES.md's figures for a sine and an idling motor, and `decibels`. Every hold from 0 to 700 samples, with the peak at each place in a slot, was never short or more than 1/32 over.
+- Order and ties: 3,000 sets of stretches with many equal levels each gave the same `long_term` shuffled, rising and falling.
+- Time, changing one thing at a time: a sample took 8 to 20 ns with up to 1,024 channels, and 40 to 130 ns with 65,535. The slowest was 0.9 µs, with a stretch of one sample and a level that always rises. A reading took 0.4 µs, or 8 µs with a `gate_db` of 3,200. One channel took 4.5 billion samples and 525 million events with no slowing or drift.
+- As a user: `stet release`, `stet publish` to a scratch folder, the demo, a copy of a meter, and a `must not panic` program that ends, clears and restarts every channel in a loop. All worked.
+
+### For the owner to decide
+These carry on from the five above, which are still open. Each follows README.md, NOTES.md or a ticket, but could hurt a user. The rate is 1,000 Hz, and the other settings are the defaults unless given.
+
+6. **Should there be a way to start the next take on channel 0?** With two channels, `feed` 0, 0, 0, as from a file that was cut short partway through a frame. End, clear and restart both channels, and `feed` the next take, 2, 0, 0, 0. Its left channel clipped, but channel 1 shows the overload and channel 0 shows none. The channels stay swapped from then on. You asked that an end leave the turn alone, but no call shows or resets it, so the user has to count samples. README.md's "Between takes" doesn't say that a take must end on a whole frame.
+7. **Is a huge finite sample a "bad sample" under rule 6?** Feed 5 s of 0.5, one sample of 2^127, which is 0.5 with one bit flipped, and then more of 0.5. `bar` stays above full scale for 26 s, `peak` for 46 s and `rms` for 51 s, even after a clear and a restart. An infinity in its place would be silence to `bar` and `rms`. You confirmed that samples aren't capped, but rule 6 says that one bad sample can't jam the bar, and README.md warns only about `long_term`.
+8. **May `long_term` depend on the samples' unit?** Feed 4 s of 1, 20 s of 0.1 and 20 s of 0.104, and it's 0.317. Feed the same times 32,768, and it's 0.419 times 32,768, which is the exact answer. The gate is at 0.1002, so both are within README.md's "judged to within 0.5 dB". But that margin is on the gate, and the two levels are 2.4 dB apart.
+9. **Should the end of a take count toward its level?** Feed 400 samples of 0.1 and 399 of 0.9, and end. `long_term` is 0.1, where one more sample of 0.9 would make it 0.9. A restart then drops those 399 for good. NOTES.md says that the unfinished stretch doesn't count yet, but README.md calls it "the rms of everything", and doesn't list that among what's left out.
+10. **Should README.md's advice on 16-bit audio cover 24-bit too?** Feed 100 samples of 8388607/8388608, which is 24-bit audio clipped at the top, and the latch stays open. It needs the same change to `overload_level`.
+
+One limit that nothing rules out: a Stet wrapper can't export `Reading`, `Event` or `InvalidSetting` to Python, as the build says that they're in a private module. The same wrapper builds for JavaScript and Wasm.
