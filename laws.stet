@@ -33,6 +33,17 @@ pub proof fn feed_channel_ignores_cuts(meter: Meter, channel: Size, samples: [F3
   channel_resumes(meter.channels[channel], samples[..cut], samples[cut..])
 }
 
+// Whatever came before a frame was started, `feed` then deals from channel 0.
+pub proof fn frame_deals_from_0(meter: Meter, block: [F32], channel: Size) {
+  require channel < meter.channel_count()
+
+  spec own = samples_of(channel, block, 0, meter.channel_count())
+
+  claim if fed(called(meter, :start_frame), block) returns after {
+    identical(after.channels[channel], meter.channels[channel].after(own))
+  }
+}
+
 // A NaN or an infinity does just what a 0 would to the bar and the averages, whatever follows it.
 pub proof fn bad_sample_is_silence(meter: Meter, channel: Size, bad: F32, later: [F32]) {
   require channel < meter.channel_count(), not bad.is_finite()

@@ -60,7 +60,10 @@ pub fn Meter.feed(edit self, block: [F32]) {
 
 // Makes the next sample in `feed` channel 0's, and changes nothing else. The channels that missed
 // an unfinished frame stay one sample behind.
-pub fn Meter.start_frame(edit self) {}
+pub fn Meter.start_frame(edit self) {
+  claim never allocates
+  claim identical(@channels, old @channels)
+}
 
 // Takes samples that all belong to one channel. It doesn't change whose turn it is in `feed`.
 pub fn Meter.feed_channel(edit self, channel: Int, block: [F32]) {

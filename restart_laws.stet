@@ -5,6 +5,7 @@ part of meters
 // The calls that change a meter.
 type Call =
   | feed(List<F32>)
+  | start_frame
   | feed_channel(Size, List<F32>)
   | clear_overloads(Size)
   | restart_long_term(Size)
@@ -50,6 +51,7 @@ fn called(take meter: Meter, call: Call) -> Meter {
   count = meter.channel_count()
   match call {
     :feed(block) => meter.feed(block)
+    :start_frame => meter.start_frame()
     :feed_channel(channel, block) => if channel < count { meter.feed_channel(channel, block) }
     :clear_overloads(channel) => if channel < count { meter.clear_overloads(channel) }
     :restart_long_term(channel) => if channel < count { meter.restart_long_term(channel) }

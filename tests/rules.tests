@@ -74,6 +74,26 @@ test "a channel reads as it would alone, whether it's interleaved or fed by itse
   }
 }
 
+test "each take's samples reach their own channels, wherever the last one was cut" (seed: u32) {
+  var rng = random.new(seed)
+  settings = any_settings(edit rng)
+
+  var meter = Meter.new(settings), separate = Meter.new(settings)
+  for _ in 0..6 {
+    samples = any_signal(edit rng, rng.below(60))
+    for block in any_blocks(edit rng, samples) { meter.feed(block) }
+    for i, sample in samples { separate.feed_channel(i % settings.channels, [sample]) }
+
+    meter.start_frame()
+    for channel in 0..settings.channels {
+      expect meter.reading(channel) == separate.reading(channel)
+      for number in 0..=separate.event_count(channel) {
+        expect meter.event(channel, number) == separate.event(channel, number)
+      }
+    }
+  }
+}
+
 test "a peak is never below a sample within its hold time" (seed: u32) {
   var rng = random.new(seed)
   settings = any_settings(edit rng)
