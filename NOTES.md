@@ -20,6 +20,7 @@ Should `end_event` cut a run in two, if a take stops partway through one that's 
 14. There's a worst event exactly when the latch is closed, however many events have come since.
 15. A run that's counted after I end an event never joins that event.
 16. Ending an event changes no `bar`, `rms`, `peak` or `long_term` in any reading, then or later, and nothing on another channel.
+17. After I start a frame, `feed` deals from channel 0, and the call itself changes no reading or event.
 
 ## Other rules
 - The bar follows each sample's magnitude, so a wave's height on it depends on the attack and release. A sine of amplitude 1 reads 0.93 by default, 0.64 if the two are equal, and 0.21 if they're swapped.

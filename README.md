@@ -28,7 +28,8 @@ demo/main.stet draws a meter for a motor that starts, snags and stops, and repor
 | Call | What it does |
 |-|-|
 | `Meter.new(settings)` | Makes a meter, or fails with an `InvalidSetting` that names the setting. |
-| `feed(block)` | Takes any number of interleaved samples. A block may end partway through the channels. |
+| `feed(block)` | Takes any number of interleaved samples. A block may end partway through the channels, and the next one carries on from there. |
+| `start_frame()` | Makes the next sample in `feed` channel 0's, and changes nothing else. See [Between takes](#between-takes). |
 | `feed_channel(channel, block)` | Takes samples for one channel. |
 | `reading(channel)` | Returns a `Reading`, and changes nothing. |
 | `event_count(channel)` | Returns how many events the channel has ever had. They're numbered from 0. |
@@ -130,6 +131,8 @@ fn main() {
 ### Between takes
 Only samples move time on, so a pause in feeding doesn't end an event. After a take's last block, call `end_event` for each channel and then print, as the example does. It takes up no sample, and doesn't change whose turn it is in `feed`. It isn't a clear, and neither a clear nor a restart undoes it.
 
+**Call `start_frame` before each take's first block.** A frame is one sample for each channel. If a take stopped partway through one, as a file that's cut short may, the next take's samples would otherwise go to the wrong channels. An end, a clear or a restart doesn't put that right. `start_frame` adds and drops no sample, so the channels that missed the cut frame stay one sample behind. If it's channel 0's turn already, it does nothing. Don't call it between the blocks of one take, since those may end partway through a frame.
+
 **An end doesn't cut a run in two,** since each run is counted once, and is whole in one event.
 - If a take's very last sample is in a counted run, its event takes no more runs, but isn't over until the channel's next sample that isn't overloaded. So the loop doesn't print it yet, and any overloaded samples at the very start of the next take lengthen it. `meter.event(channel, next)` gives it as it stands, like any event that's still open.
 - If a take stops in a burst that's too short to be a run, the event before it is over at once. Should the next take make that burst a run, it begins a new event, which starts where the burst did.
@@ -140,6 +143,7 @@ These hold for any samples and settings.
 - `new` accepts exactly the settings that meet the requirements in core/settings.stet, and a refusal names one that doesn't. A channel count outside 1 to 65,535 is always refused as `channels`.
 - Cutting a block in two, anywhere, leaves the meter exactly the same, with `feed` and with `feed_channel` (laws.stet).
 - Each channel gets just its own samples, in order, and `feed` starts with channel 0. Feeding or clearing one channel leaves the others alone.
+- After `start_frame`, `feed` deals from channel 0, whatever came before. The call itself leaves every channel exactly as it was, so it changes no reading or event.
 - A reading's peak is never below the magnitude of a sample within the last `peak_hold`, apart from a NaN, which has none.
 - `overloads` is exactly the number of runs that have reached `overload_run` since the last clear, up to the largest Int, where it stays.
 - The latch closes when a run is counted or a counted run carries on, and at no other time. Only a clear opens it.
@@ -158,7 +162,7 @@ These hold for a channel's first 2^63 - 1 samples, which is 6 million years at 4
 
 In both lists, `peak_hold` and `event_gap` are rounded up to whole samples. If a time comes to a whole number of samples, the proofs also allow one more, for the floats' rounding. That 3 ms at 1,000 Hz is 3 samples, and not 4, is only tested.
 
-The compiler also checks that feeding, reading, clearing, restarting and ending an event never allocate, except in a JavaScript build.
+The compiler also checks that feeding, starting a frame, reading, clearing, restarting and ending an event never allocate, except in a JavaScript build.
 
 **Checked at run time:** the channel that you name, unless your program proves that it's in range.
 

@@ -45,7 +45,7 @@ pub fn Meter.new(settings: Settings) -> Meter fails InvalidSetting {
 pub fn Meter.channel_count(self) -> Size { @channels.size }
 
 // Takes interleaved samples: one for each channel in turn. A block may end partway through the
-// channels, and the next one carries on from there.
+// channels, and the next one carries on from there, unless `start_frame` is called first.
 pub fn Meter.feed(edit self, block: [F32]) {
   claim never allocates
   claim was_dealt(old self, block, self)
@@ -63,6 +63,8 @@ pub fn Meter.feed(edit self, block: [F32]) {
 pub fn Meter.start_frame(edit self) {
   claim never allocates
   claim identical(@channels, old @channels)
+
+  @turn = 0
 }
 
 // Takes samples that all belong to one channel. It doesn't change whose turn it is in `feed`.
