@@ -152,6 +152,31 @@ test "idling exactly at the noise floor is left out, even if its powers don't ad
   expect long_term(settings, [(0.125, 19_200), (idle, 192_000)]) == 0.125
 }
 
+test "idling at the same number as the noise floor is left out, and the next larger sample isn't" {
+  settings = Settings { ..mono, noise_floor: 0.1 }
+  expect long_term(settings, [(1.0, 4000), (0.1, 40_000)]) == 1.0
+  expect long_term(settings, [(1.0, 4000), (0.10000001, 40_000)]) is some(level)
+    and level.is_near(0.316, 0.0005)
+}
+
+test "that holds for each hundredth up to 1" {
+  hundredths = each(1..=100)
+  settings = Settings { ..mono, noise_floor: F64(hundredths) / 100.0 }
+  idle = F32(hundredths) / 100.0
+  louder = idle.nextafter(2.0)
+  expect long_term(settings, [(idle, 400)]) is none
+  expect long_term(settings, [(louder, 400)]) is some(level) and level.is_near(F64(louder), 1e-12)
+}
+
+test "a noise floor may be above every sample" {
+  expect long_term(Settings { ..mono, noise_floor: 1e300 }, [(1e38, 400)]) is none
+}
+
+test "a pause at the noise floor doesn't lower the gate" {
+  parts: List<(F32, Size)> = [(1.0, 60_000), (0.2, 60_000), (0.001, 60_000)]
+  expect long_term(Settings { ..mono, noise_floor: 0.001 }, parts) == 1.0
+}
+
 test "levels come back in the samples' unit, however small or large" {
   sample = each(F32.from_bits(1), 1e-20, 32_768.0, F32.max_value())
   var meter = Meter.new(mono)
