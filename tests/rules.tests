@@ -200,6 +200,42 @@ test "any steady level is silent at the noise floor, and heard just above it" (s
   expect meter.reading(0).long_term is some(level) and (level / F64(louder)).is_near(1.0, 1e-12)
 }
 
+// Reads one number as both a noise floor and a sample, as the compiler would.
+fn expect_at_floor(written: Str) {
+  noise_floor = written.to_float() else panic("it's a number")
+  idle = written.to_f32() else panic("it's within an F32's range")
+  louder = idle.nextafter(F32.infinity())
+
+  var meter = Meter.new(Settings { sample_rate: 1000.0, noise_floor })
+  meter.feed(List.filled(400, idle) + List.filled(400, -idle))
+  expect meter.reading(0).long_term is none
+
+  meter.feed(List.filled(400, louder))
+  heard = meter.reading(0).long_term
+  expect heard is some(level) and (level / F64(louder)).is_near(1.0, 1e-12)
+
+  meter.feed(List.filled(4000, idle))
+  expect meter.reading(0).long_term == heard
+}
+
+test "a sample that's written as the floor is at it, and the next larger is above it" (seed: u32) {
+  var rng = random.new(seed)
+  digits = 1 + rng.below(15)
+  expect_at_floor("{rng.below(Int(10).pow(digits))}e{rng.below(87) - 48 - digits}")
+}
+
+test "that holds for a number whose F64 is just halfway between two F32s" {
+  expect_at_floor("7.038531e-26")
+}
+
+test "a stretch that's between the floor and the sample just under it is left out" {
+  // The F32 nearest to 0.01 is under it by a quarter of the step to the next.
+  idle: F32 = 0.01
+  var meter = Meter.new(Settings { sample_rate: 1000.0, noise_floor: 0.01 })
+  meter.feed(List.filled(360, idle) + List.filled(40, idle.nextafter(1.0)))
+  expect meter.reading(0).long_term is none
+}
+
 test "no sample can jam the bar, the rms or the peak" (samples: List<F32>) {
   var meter = Meter.new(Settings { sample_rate: 2.0 })
   meter.feed(samples)
