@@ -21,10 +21,10 @@ Should `end_event` cut a run in two, if a take stops partway through one that's 
 15. A run that's counted after I end an event never joins that event.
 16. Ending an event changes no `bar`, `rms`, `peak` or `long_term` in any reading, then or later, and nothing on another channel.
 17. After I start a frame, `feed` deals from channel 0, and the call itself changes no reading or event.
+18. A stretch at or below my noise floor never changes my long-term level.
 
 ## Other rules
 - The bar follows each sample's magnitude, so a wave's height on it depends on the attack and release. A sine of amplitude 1 reads 0.93 by default, 0.64 if the two are equal, and 0.21 if they're swapped.
-- `noise_floor` is an F64, and the F32 nearest to 0.1 is just above 0.1. To leave out idling at exactly some sample's level, give `F64(sample.abs())`.
 - The hold time and the length of a stretch are rounded up to whole samples.
 - Stretches follow one another from a channel's first sample, or its first since a restart, and don't overlap. So one that's partly a pause counts for less, and the unfinished one doesn't count yet.
 - "Far quieter" is more than `gate_db` under the mean power of the stretches that are above the noise floor. So a motor that runs at 1 and idles at 0.1 reads 1 if it idles 8 times as long as it runs, and 0.32 at 10 times, unless `noise_floor` is set.

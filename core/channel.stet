@@ -54,7 +54,7 @@ pub fn Channel.new(settings: Settings) -> Channel fails InvalidSetting {
     bar: Follower.new(settings.attack, settings.release, rate),
     power: Follower.new(settings.averaging, settings.averaging, rate),
     peak: Peak.new(hold, share_per_sample(settings.peak_release, rate)),
-    long_term: LongTerm.new(stretch, settings.noise_floor, settings.gate_db),
+    long_term: LongTerm.new(stretch, settings.silent_level(), settings.gate_db),
     overloads: Overloads.new(
       settings.overload_level, settings.overload_run, gap, settings.events_kept,
     ),

@@ -22,7 +22,8 @@ pub data Settings {
   overload_run: Int = 1,
   // The long-term level keeps or leaves out stretches of this length.
   stretch: Duration = 400ms,
-  // It leaves out a stretch whose rms is no more than this.
+  // It leaves out a stretch whose rms is no more than this. A sample that's written as the same
+  // number is at the floor too.
   noise_floor: F64 = 0.0,
   // Of the others, it leaves out those that are more than this far below their mean power.
   gate_db: F64 = 10.0,
@@ -87,6 +88,14 @@ internal fn Settings.samples_in(self, time: Duration) -> Size? {
   // At a tiny rate that can underflow to 0, but any time takes a sample.
   if samples < 1.0 { return 1 }
   Size.of(try samples.ceil().to_int())
+}
+
+// Returns the highest level that's at the noise floor. A sample that's written as the same number
+// is an F32, so it may be a little higher than the floor itself.
+internal fn Settings.silent_level(self) -> F64 {
+  // This reads the floor's digits, since `F32(@noise_floor)` rounds twice and can be a step off.
+  if "{@noise_floor}".to_f32() is some(sample) and F64(sample) > @noise_floor { return F64(sample) }
+  @noise_floor
 }
 
 // The claims are written in terms of these definitions, which call none of the code above.

@@ -36,7 +36,10 @@ fn long_term(powers: [F64], settings: Settings) -> (F64, F64)? {
   rate = settings.sample_rate.to_int() else panic("the rate is finite")
   length = (settings.stretch.micros() * rate).ceil_div(1_000_000)
   stretches = List.filled_by(powers.size / length, i => mean(powers[i * length..(i + 1) * length]))
-  heard = stretches.filter(power => power.sqrt() > settings.noise_floor)
+
+  // A sample that's written as the same number as the floor is at the floor too.
+  floor = max(settings.noise_floor, F64(F32(settings.noise_floor)))
+  heard = stretches.filter(power => power.sqrt() > floor)
   if heard.is_empty() { return none }
 
   // The gate is judged to within 0.5 dB.
