@@ -168,6 +168,11 @@ test "that holds for each hundredth up to 1" {
   expect long_term(settings, [(louder, 400)]) is some(level) and level.is_near(F64(louder), 1e-12)
 }
 
+test "pulses whose rms is exactly the noise floor are left out" {
+  settings = Settings { sample_rate: 48_000.0, noise_floor: 0.15 }
+  expect long_term(settings, [(0.25, 19_200), (0.3, 4800), (0.0, 14_400)]) == 0.25
+}
+
 test "a noise floor may be above every sample" {
   expect long_term(Settings { ..mono, noise_floor: 1e300 }, [(1e38, 400)]) is none
 }
