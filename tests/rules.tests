@@ -236,6 +236,31 @@ test "a stretch that's between the floor and the sample just under it is left ou
   expect meter.reading(0).long_term is none
 }
 
+test "a stretch of any shape is silent with its rms at the floor, and heard above it" (seed: u32) {
+  // With 21 bits, each multiple of this up to 7 is exactly an F32.
+  var rng = random.new(seed)
+  unit = F32((1 << 20) + rng.below(1 << 20)).ldexp(rng.below(200) - 120)
+
+  // In each of these, the squares have a mean of 25.
+  shapes: List<List<F32>> = [[5.0], [1.0, -7.0], [7.0, 5.0, 1.0], [6.0, 0.0, -7.0, 2.0, 6.0]]
+  var samples = List<F32>()
+  for _ in 0..1 + rng.below(4000) { samples += shapes[rng.below(4)].map(times => times * unit) }
+
+  settings = Settings {
+    sample_rate: 1000.0,
+    stretch: samples.size * 1ms,
+    noise_floor: F64(5.0 * unit),
+  }
+
+  var meter = Meter.new(settings)
+  meter.feed(samples + samples)
+  expect meter.reading(0).long_term is none
+
+  samples[0] = samples[0].nextafter(F32.infinity())
+  meter.feed(samples)
+  expect meter.reading(0).long_term is not none
+}
+
 test "no sample can jam the bar, the rms or the peak" (samples: List<F32>) {
   var meter = Meter.new(Settings { sample_rate: 2.0 })
   meter.feed(samples)
