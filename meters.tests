@@ -173,6 +173,13 @@ test "pulses whose rms is exactly the noise floor are left out" {
   expect long_term(settings, [(0.25, 19_200), (0.3, 4800), (0.0, 14_400)]) == 0.25
 }
 
+test "so are full-scale pulses, at each hundredth up to 1, however the floor's square rounds" {
+  hundredths = each(1..=100)
+  settings = Settings { ..mono, stretch: 10s, noise_floor: F64(hundredths) / 100.0 }
+  on = hundredths * hundredths
+  expect long_term(settings, [(1.0, on), (0.0, 10_000 - on)]) is none
+}
+
 test "a noise floor may be above every sample" {
   expect long_term(Settings { ..mono, noise_floor: 1e300 }, [(1e38, 400)]) is none
 }
