@@ -57,6 +57,16 @@ test "a run joins an event across the gap, rounded up to whole samples, and no f
   expect meter.event(0, each(Int.min_value(), -1, 2, Int.max_value())) is none
 }
 
+test "a gap that's a whole number of samples at the rate as written is that many" {
+  (zeros, events): (Size, List<Event>) =
+    each((110, [open(0, 112, 3.0, 2)]), (111, [over(0, 1, 2.0, 1), open(112, 1, 3.0, 1)]))
+
+  var meter = fed(Settings { sample_rate: 1.1, event_gap: 100s }, [2.0])
+  meter.feed(List.filled(zeros, F32(0.0)))
+  meter.feed([3.0])
+  expect kept(meter) == events
+}
+
 test "with no gap, each run is its own event" {
   expect kept(fed(Settings { ..mono, event_gap: 0s }, three_runs))
     == [over(0, 1, 2.0, 1), over(4, 1, 3.0, 1), open(9, 1, 1.5, 1)]

@@ -90,3 +90,19 @@ test "a hold and a stretch are rounded up to whole samples, to the microsecond" 
   expect time_a_click(edit meter) == samples
   expect first_stretch_takes(settings, samples)
 }
+
+test "a stretch that's a whole number of samples at the rate as written is that many" {
+  expect first_stretch_takes(Settings { sample_rate: 1.1, stretch: 100s }, 110)
+  expect first_stretch_takes(Settings { sample_rate: 0.07, stretch: 100s }, 7)
+  expect first_stretch_takes(Settings { sample_rate: 1.1, stretch: 100s + 1us }, 111)
+}
+
+test "so is a hold" {
+  var meter = Meter.new(Settings { sample_rate: 0.07, peak_hold: 100s, peak_release: 0s })
+  meter.feed([0.5])
+  feed_steady(edit meter, 0.0, 7)
+  expect meter.reading(0).peak == 0.5
+
+  meter.feed([0.0])
+  expect meter.reading(0).peak == 0.0
+}
