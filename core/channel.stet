@@ -152,6 +152,7 @@ pub spec fn Channel.is_new_from(self, settings: Settings) -> Bool {
   @received().size == 0
     and @ends().size == 0
     and @has_empty_long_term()
+    and is_rounded_up(@long_term.stretch, settings.stretch, settings.sample_rate)
     and is_rounded_up(@peak.hold, settings.peak_hold, settings.sample_rate)
     and @overloads.level == settings.overload_level
     and @overloads.shortest_run == settings.overload_run

@@ -8,7 +8,7 @@ const floor_margin = 1e-15
 
 pub type LongTerm {
   // How many samples make a stretch.
-  stretch: Size,
+  pub readonly stretch: Size,
   // A stretch with no more power than this is silent.
   silent_power: F64,
   // How many samples the unfinished stretch has had, and the total of their powers.

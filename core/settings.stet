@@ -124,9 +124,20 @@ spec fn is_countable(time: Duration, sample_rate: F64) -> Bool {
   time >= 0s and F64(time.micros()) * sample_rate / 1e6 <= F64(1 << 56)
 }
 
-// Whether `count` is a time rounded up to whole samples. The margin is for the floats' rounding.
+// Whether `count` is a time rounded up to whole samples. The margin is for the floats' rounding,
+// and is no excuse for adding to a whole number.
 pub spec fn is_rounded_up(count: Size, time: Duration, sample_rate: F64) -> Bool {
   exact = time.float_seconds() * sample_rate
   (count > 0) == (time > 0s)
     and exact * (1.0 - 1e-14) <= F64(count) <= (exact + 1.0) * (1.0 + 1e-14)
+    and every whole in 1..=100_000_000_000 {
+      if comes_to(whole, time, sample_rate) { count == whole }
+    }
+}
+
+// Whether `sample_rate` is what you get by writing the rate at which `time` is just `count`
+// samples. Up to 10^11 samples and 285 years, only the division rounds, and so it gives the nearest
+// F64.
+spec fn comes_to(count: Int, time: Duration, sample_rate: F64) -> Bool {
+  time > 0s and sample_rate == F64(count) * 1e6 / F64(time.micros())
 }

@@ -2,6 +2,7 @@
 // audio's. The sample counts are worked out here, and never by the package.
 
 import meters { Meter, Settings }
+import random
 
 // What's left of a step after one time constant, which is 1/e.
 const left_over = 0.36787944117144233
@@ -105,4 +106,37 @@ test "so is a hold" {
 
   meter.feed([0.0])
   expect meter.reading(0).peak == 0.0
+}
+
+// How many events there are in two clicks with this many samples between them.
+fn events_across(settings: Settings, samples: Size) -> Int {
+  var meter = Meter.new(settings)
+  meter.feed([2.0])
+  feed_steady(edit meter, 0.0, samples)
+  meter.feed([2.0])
+  meter.event_count(0)
+}
+
+fn expect_lasts(time: Duration, sample_rate: F64, samples: Size) {
+  settings = Settings { sample_rate, peak_hold: time, stretch: time, event_gap: time }
+  var meter = Meter.new(settings)
+  expect time_a_click(edit meter) is some(held) and samples <= held <= samples + samples / 32
+  expect first_stretch_takes(settings, samples)
+  expect events_across(settings, samples) == 1 and events_across(settings, samples + 1) == 2
+}
+
+test "at any rate a whole number of samples is that many, and other times round up" (seed: u32) {
+  var rng = random.new(seed)
+  for _ in 0..20 {
+    // The rate is a decimal such as 0.07, or a fraction such as 5.0 / 3.0.
+    samples = 1 + rng.below(200)
+    seconds = if rng.below(2) == 0 { Int(10).pow(rng.below(8)) } else { 1 + rng.below(3600) }
+    sample_rate = F64(samples) / F64(seconds)
+
+    times = 1 + rng.below(10)
+    time = times * seconds * 1s
+    expect_lasts(time - 1us, sample_rate, times * samples)
+    expect_lasts(time, sample_rate, times * samples)
+    expect_lasts(time + 1us, sample_rate, times * samples + 1)
+  }
 }
