@@ -22,10 +22,10 @@ Should `end_event` cut a run in two, if a take stops partway through one that's 
 16. Ending an event changes no `bar`, `rms`, `peak` or `long_term` in any reading, then or later, and nothing on another channel.
 17. After I start a frame, `feed` deals from channel 0, and the call itself changes no reading or event.
 18. A stretch at or below my noise floor never changes my long-term level.
+19. A hold, stretch or gap that comes to a whole number of samples is counted as that many.
 
 ## Other rules
 - The bar follows each sample's magnitude, so a wave's height on it depends on the attack and release. A sine of amplitude 1 reads 0.93 by default, 0.64 if the two are equal, and 0.21 if they're swapped.
-- The hold time and the length of a stretch are rounded up to whole samples.
 - Stretches follow one another from a channel's first sample, or its first since a restart, and don't overlap. So one that's partly a pause counts for less, and the unfinished one doesn't count yet.
 - "Far quieter" is more than `gate_db` under the mean power of the stretches that are above the noise floor. So a motor that runs at 1 and idles at 0.1 reads 1 if it idles 8 times as long as it runs, and 0.32 at 10 times, unless `noise_floor` is set.
 - The gate is judged to within 0.5 dB for a channel's first 10^12 stretches, which is 12,000 years at 400 ms. A `gate_db` of infinity turns it off.

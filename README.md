@@ -47,6 +47,8 @@ A channel takes about 5 KB however long it runs, plus 32 bytes for each dB of a 
 ## Readings and their settings
 `sample_rate`, in samples per second for each channel, has to be given. `channels` may be from 1 to 65,535, and is 1 unless you set it. The times marked * are time constants: how long a value takes to cover 63% of a step, where `0s` is at once.
 
+`peak_hold`, `stretch` and `event_gap` are counted in whole samples. A time that comes to a whole number of them, at the rate as you wrote it, is that many, so 100 s at 1.1 Hz is 110. Other times round up. Since an `F64` can't hold a rate like 1.1 exactly, there's a margin: a time that's over a whole number of samples by less than one part in 10^15 may count as that number, and a count above 10^15 may be off by that share.
+
 | Reading | What it shows | Settings and defaults |
 |-|-|-|
 | `bar` | The samples' magnitude, rising by the attack time and falling by the release time. | `attack: 10ms`\*, `release: 300ms`\* |
@@ -142,6 +144,7 @@ Only samples move time on, so a pause in feeding doesn't end an event. After a t
 These hold for any samples and settings.
 - No call panics or loops forever, as long as you name a channel that the meter has, and `new` doesn't run out of memory. So a program that says `must not panic` can use the package.
 - `new` accepts exactly the settings that meet the requirements in core/settings.stet, and a refusal names one that doesn't. A channel count outside 1 to 65,535 is always refused as `channels`.
+- `new` turns a `peak_hold`, `stretch` or `event_gap` that comes to a whole number of samples into just that many, if it's up to 10^11 samples and 285 years. Any other becomes at least its time and at most one sample more, give or take one part in 10^14. The hold and the gap below are these counts.
 - Cutting a block in two, anywhere, leaves the meter exactly the same, with `feed` and with `feed_channel` (laws.stet).
 - Each channel gets just its own samples, in order, and `feed` starts with channel 0. Feeding or clearing one channel leaves the others alone.
 - After `start_frame`, `feed` deals from channel 0, whatever came before. The call itself leaves every channel exactly as it was, so it changes no reading or event.
@@ -161,15 +164,13 @@ These hold for a channel's first 2^63 - 1 samples, which is 6 million years at 4
 - An event that you've ended never gets another run, whatever calls follow (end_laws.stet).
 - `end_event` makes the latest event over, and leaves its other fields as they were. But if the channel's last sample was in a counted run, the event isn't over yet, and the rest of that run can still add to its `length` and `peak`.
 
-In both lists, `peak_hold` and `event_gap` are rounded up to whole samples. If a time comes to a whole number of samples, the proofs also allow one more, for the floats' rounding. That 3 ms at 1,000 Hz is 3 samples, and not 4, is only tested.
-
 The compiler also checks that feeding, starting a frame, reading, clearing, restarting and ending an event never allocate, except in a JavaScript build.
 
 **Checked at run time:** the channel that you name, unless your program proves that it's in range.
 
 **Only tested:**
 - The values of `bar`, `rms` and `long_term`, which are compared with a slow model at rates from 3 Hz to 2 MHz, and that they stay finite.
-- That the time constants and the stretches last as long as you set.
+- That the time constants last as long as you set, and that a stretch finishes after its count of samples.
 - That a peak is no higher than it should be, that it's let go in time, and how it sinks. These are compared with a slow model too.
 - Which event is the worst, a reading's `events`, and that an event is over as soon as nothing could add to it. These have a slow model as well.
 - The defaults, the examples above, and `decibels`.

@@ -3,6 +3,10 @@
 const max_channels = 65_535
 const max_events_kept = 256
 
+// A rate such as 1.1 is rounded to an F64, and so is each of the three steps that turn a time into
+// samples. Together they add less than this share to a whole number of samples.
+const time_margin = 5e-16
+
 // A time constant is how long a reading takes to cover 63% of a step. With 0s it jumps at once.
 pub data Settings {
   // Samples per second, in each channel.
@@ -82,12 +86,36 @@ internal fn Settings.samples_in(self, time: Duration) -> Size? {
   if time < 0s { return none }
   if time == 0s { return 0 }
 
-  // Whole microseconds are exact where seconds aren't, so this doesn't round up a whole number.
   samples = F64(time.micros()) * @sample_rate / 1e6
+  prove every whole in 1..=100_000_000_000 {
+    if comes_to(whole, time, @sample_rate) { round_up(samples) == whole }
+  } by {
+    if comes_to(whole, time, @sample_rate) { whole_stays_whole(samples, whole) }
+  }
 
-  // At a tiny rate that can underflow to 0, but any time takes a sample.
+  round_up(samples)
+}
+
+// Rounds up to whole samples, unless the excess is so small that the floats could have caused it.
+fn round_up(samples: F64) -> Size? {
+  // At a tiny rate a time can underflow to 0, but it still takes a sample.
   if samples < 1.0 { return 1 }
-  Size.of(try samples.ceil().to_int())
+
+  whole = try samples.to_int(1, 1 << 56)
+  Size.of(if samples - F64(whole) <= F64(whole) * time_margin { whole } else { whole + 1 })
+}
+
+proof fn whole_stays_whole(samples: F64, count: Int) {
+  require 1 <= count <= 100_000_000_000, (samples - F64(count)).abs() <= F64(count) * time_margin
+
+  claim round_up(samples) == count
+
+  prove F64(count) - 0.25 <= samples <= F64(count) + 0.25
+
+  if samples.to_int(1, 1 << 56) is some(whole) {
+    prove count - 1 <= whole <= count
+    if whole < count { prove samples - F64(whole) >= 0.5 }
+  }
 }
 
 // Returns the highest level that's at the noise floor. A sample that's written as the same number
@@ -125,7 +153,7 @@ spec fn is_countable(time: Duration, sample_rate: F64) -> Bool {
 }
 
 // Whether `count` is a time rounded up to whole samples. The margin is for the floats' rounding,
-// and is no excuse for adding to a whole number.
+// but a time that comes to a whole number gets none.
 pub spec fn is_rounded_up(count: Size, time: Duration, sample_rate: F64) -> Bool {
   exact = time.float_seconds() * sample_rate
   (count > 0) == (time > 0s)
@@ -135,9 +163,8 @@ pub spec fn is_rounded_up(count: Size, time: Duration, sample_rate: F64) -> Bool
     }
 }
 
-// Whether `sample_rate` is what you get by writing the rate at which `time` is just `count`
-// samples. Up to 10^11 samples and 285 years, only the division rounds, and so it gives the nearest
-// F64.
+// Whether `sample_rate` is the F64 nearest to the rate at which `time` is just `count` samples. Up
+// to 10^11 samples and 285 years, only the division rounds.
 spec fn comes_to(count: Int, time: Duration, sample_rate: F64) -> Bool {
   time > 0s and sample_rate == F64(count) * 1e6 / F64(time.micros())
 }
