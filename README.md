@@ -60,7 +60,7 @@ A channel takes about 5 KB however long it runs, plus 32 bytes for each dB of a 
 | `long_term` | The rms of everything since the meter was made or the channel was restarted. It leaves out stretches at or below `noise_floor`, and then those more than `gate_db` under the mean power of the rest, judged to within 0.5 dB. It's none until a stretch counts. | `stretch: 400ms`, `gate_db: 10.0`, `noise_floor: 0.0` |
 
 - If you scale 16-bit audio by 1/32768, set `overload_level` to `32767.0 / 32768.0`, or positive clipping is missed.
-- If the source idles nearly all the time, set `noise_floor` above its idle level, or the idling becomes the long-term level.
+- **If the source's pauses aren't silent, set `noise_floor` to their level or above.** A pause above the floor lowers the gate, even if it's left out of the average itself, and so can let quieter stretches in. A minute of 1 and a minute of 0.2 read 1, but after a minute's pause at 0.001 they read 0.72. And if the source idles nearly all the time, the idling becomes the long-term level. A stretch at or below the floor has no effect on `long_term` at all.
 - A sample that you write as the same number as `noise_floor`, in up to 15 digits, is at the floor, and the next larger `F32` is above it. So a floor of 0.1 leaves out idling at 0.1. To allow for rounding, a stretch whose rms is over the floor by less than one part in 10^15 may be taken to be at it.
 - Samples aren't capped, so a real surge counts in full. One huge sample, such as a glitch 10,000 times the signal, can take over `long_term` until you call `restart_long_term`.
 - Samples are measured as they are, with no frequency weighting, offset removal or oversampling. So `long_term` isn't LUFS, and `peak` isn't a true peak.

@@ -99,7 +99,7 @@ test "the long-term level averages power" {
   expect long_term(Settings { ..mono, gate_db: F64.infinity() }, [(1.0, 400), (-7.0, 400)]) == 5.0
 }
 
-test "pauses don't drag the long-term level down" {
+test "pauses under the gate are left out of the average" {
   expect long_term(mono, [(0.01, 4000), (0.5, 800), (0.01, 4000), (-0.5, 400)]) == 0.5
 }
 
@@ -184,8 +184,10 @@ test "a noise floor may be above every sample" {
   expect long_term(Settings { ..mono, noise_floor: 1e300 }, [(1e38, 400)]) is none
 }
 
-test "a pause at the noise floor doesn't lower the gate" {
+test "a pause above the noise floor lowers the gate, and one at the floor doesn't" {
   parts: List<(F32, Size)> = [(1.0, 60_000), (0.2, 60_000), (0.001, 60_000)]
+  expect long_term(mono, parts[..2]) == 1.0
+  expect long_term(mono, parts) is some(level) and level.is_near(0.721, 0.0005)
   expect long_term(Settings { ..mono, noise_floor: 0.001 }, parts) == 1.0
 }
 

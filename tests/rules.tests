@@ -261,6 +261,29 @@ test "a stretch of any shape is silent with its rms at the floor, and heard abov
   expect meter.reading(0).long_term is not none
 }
 
+test "stretches at or below the floor change no long-term level, then or later" (seed: u32) {
+  var rng = random.new(seed)
+  thousandths = rng.below(1000)
+  settings = Settings { ..any_settings(edit rng), noise_floor: F64(thousandths) / 1000.0 }
+  idle = F32(thousandths) / 1000.0
+  length = settings.stretch.ms()
+
+  var meter = Meter.new(settings), never_paused = Meter.new(settings)
+  for _ in 0..40 {
+    match rng.below(3) {
+      0 => meter.feed_channel(0, List.filled(length, idle))
+      1 => meter.feed_channel(0, List.filled_by(length, _ => idle * F32(2.0 * rng.float() - 1.0)))
+      else => {
+        stretch = any_signal(edit rng, length)
+        meter.feed_channel(0, stretch)
+        never_paused.feed_channel(0, stretch)
+      }
+    }
+
+    expect meter.reading(0).long_term == never_paused.reading(0).long_term
+  }
+}
+
 test "no sample can jam the bar, the rms or the peak" (samples: List<F32>) {
   var meter = Meter.new(Settings { sample_rate: 2.0 })
   meter.feed(samples)
