@@ -9,7 +9,7 @@ Should `end_event` cut a run in two, if a take stops partway through one that's 
 3. Each run of overloaded samples is counted exactly once.
 4. An overload stays latched until I clear it.
 5. A stretch under the gate is left out of my long-term level's average, and one at or below the noise floor has no effect on that level at all.
-6. The bar rises and falls at the speeds that I chose, and one bad sample can't jam it.
+6. The bar rises and falls at the speeds that I chose, and one bad sample, which is a NaN or an infinity, can't jam it.
 7. One channel's samples never show on another channel, in its levels or its events.
 8. No sample can stop or hang my program.
 9. A channel count outside 1 to 65,535 is refused by name, and never stops my program.

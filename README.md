@@ -63,6 +63,7 @@ A channel takes about 5 KB however long it runs, plus 32 bytes for each dB of a 
 - **If the source's pauses aren't silent, set `noise_floor` to their level or above.** A pause above the floor lowers the gate, even if it's left out of the average itself, and so can let quieter stretches in. A minute of 1 and a minute of 0.2 read 1, but after a minute's pause at 0.001 they read 0.72. And if the source idles nearly all the time, the idling becomes the long-term level. A stretch at or below the floor has no effect on `long_term` at all.
 - A sample that you write as the same number as `noise_floor`, in up to 15 digits, is at the floor, and the next larger `F32` is above it. So a floor of 0.1 leaves out idling at 0.1. To allow for rounding, a stretch whose rms is over the floor by less than one part in 10^15 may be taken to be at it.
 - Samples aren't capped, so a real surge counts in full. One huge sample, such as a glitch 10,000 times the signal, can take over `long_term` until you call `restart_long_term`.
+- `bar`, `rms` and `peak` fall from a huge sample only at their usual speeds, even after a clear or a restart. At 1,000 Hz with the defaults, one sample of 2^127 among samples of 0.5 keeps `bar` above 1 for over 25 s, and the other two for longer.
 - Samples are measured as they are, with no frequency weighting, offset removal or oversampling. So `long_term` isn't LUFS, and `peak` isn't a true peak.
 
 ## Overload events

@@ -55,6 +55,31 @@ test "a sample that isn't finite is silence to the bar and the power" {
   expect meter.reading(0).rms == expected.reading(0).rms
 }
 
+test "an infinity doesn't jam the bar" {
+  var meter = Meter.new(mono)
+  meter.feed([0.5; 5000])
+  meter.feed([F32.infinity(), 0.5])
+  expect meter.reading(0).bar.is_near(0.498, 0.0005)
+}
+
+test "the levels fall from a huge sample at their usual speeds, even after a clear and a restart" {
+  var meter = Meter.new(mono)
+  meter.feed([0.5; 5000])
+  meter.feed([F32(2.0).powi(127)])
+  if each(false, true) {
+    meter.clear_overloads(0)
+    meter.restart_long_term(0)
+  }
+
+  meter.feed(List.filled(25_000, F32(0.5)))
+  expect meter.reading(0).bar.is_near(10.9, 0.05)
+
+  meter.feed([0.5; 1000])
+  reading = meter.reading(0)
+  expect reading.bar.is_near(0.87, 0.005)
+  expect reading.rms > 1.0 and reading.peak > 1.0
+}
+
 test "a block may end partway through the channels" {
   var meter = Meter.new(Settings { ..mono, channels: 3, attack: 0s })
   meter.feed([1.0, 2.0])

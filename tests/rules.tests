@@ -284,7 +284,7 @@ test "stretches at or below the floor change no long-term level, then or later" 
   }
 }
 
-test "no sample can jam the bar, the rms or the peak" (samples: List<F32>) {
+test "the bar, the rms and the peak recover from any samples in time" (samples: List<F32>) {
   var meter = Meter.new(Settings { sample_rate: 2.0 })
   meter.feed(samples)
   meter.feed([F32.max_value(), F32.infinity(), F32.nan()])
