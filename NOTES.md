@@ -1,8 +1,5 @@
 # Notes
 
-## Open questions
-Should `end_event` cut a run in two, if a take stops partway through one that's been counted? The ticket wants the event over at once, but the next sample may carry that run on. Adding that sample to the event would break rule 13, leaving it out would break 12 (and 14, after a clear), and counting it as a new run would break 3. So for now the event takes no more runs, but is over only when that run stops. If the next take starts overloaded too, those first samples lengthen it. Cutting the run would need rule 3 to say that an end divides a run, and then an end could change `overloads`.
-
 ## Rules that must always hold
 1. My readings, events included, are identical however I divide the samples into blocks.
 2. A held peak is never below a sample that arrived within its hold time.
@@ -33,7 +30,7 @@ Should `end_event` cut a run in two, if a take stops partway through one that's 
 - The count of overloads stops at the largest Int, 2^63 - 1, and doesn't panic. At 48 kHz that takes 12 million years without a clear.
 - Sample numbers stop at the largest Int too, as does an event's count of runs, so events are exact for a channel's first 2^63 - 1 samples. At 48 kHz that's 6 million years.
 - Only samples move time on, so a channel's last event may never be over if I stop feeding it and don't end it.
-- A burst that's still too short to be a run carries on through an end. If it becomes one, it begins a new event, whose `start` is before the end.
+- An end doesn't cut a run in two, nor a burst that's still too short to be a run. If that burst becomes one, it begins a new event, whose `start` is before the end.
 - `feed_channel` doesn't change whose turn it is in `feed`.
 - If `channels` and another setting are both bad, the refusal names `channels`.
 - A refusal names `event_gap` only if all the other settings are good.
