@@ -171,6 +171,7 @@ The compiler also checks that feeding, starting a frame, reading, clearing, rest
 
 **Only tested:**
 - The values of `bar`, `rms` and `long_term`, which are compared with a slow model at rates from 3 Hz to 2 MHz, and that they stay finite.
+- That a stretch at or below `noise_floor` never changes `long_term`, and which samples are at the floor.
 - That the time constants last as long as you set, and that a stretch finishes after its count of samples.
 - That a peak is no higher than it should be, that it's let go in time, and how it sinks. These are compared with a slow model too.
 - Which event is the worst, a reading's `events`, and that an event is over as soon as nothing could add to it. These have a slow model as well.
