@@ -91,6 +91,15 @@ proof fn long_term_starts_over(fresh: Meter, calls: [Call], channel: Size) {
     added = since_restart(before, [last], channel)
     channel_resumes(start, samples, added)
     readings_stay_apart(before.channels[channel], start.after(samples), added)
+
+    // The last call either restarts the channel or adds to its samples.
+    after = called(before, last).channels[channel]
+    if last is :restart_long_term(named) and named == channel {
+      prove after.has_long_term_of(start)
+    } else {
+      prove after.has_long_term_of(before.channels[channel].after(added))
+      prove identical(since_restart(fresh, calls, channel), samples + added)
+    }
   }
 }
 
