@@ -1,7 +1,5 @@
 import math { tau }
-
-// One sample lasts a millisecond.
-const mono = Settings { sample_rate: 1000.0 }
+import ./tests/helpers { expect_first_stretch, mono, steady }
 
 // A 50 Hz sine, at mono's sample rate.
 fn hum(amplitude: F64, samples: Size) -> List<F32> {
@@ -22,17 +20,17 @@ test "a new meter shows silence" {
 
 test "the bar rises by its attack and falls by its release" {
   var meter = Meter.new(Settings { ..mono, attack: 20ms, release: 500ms })
-  meter.feed([-1.0; 20])
+  meter.feed(steady(-1.0, 20))
   expect meter.reading(0).bar.is_near(0.632, 0.001)
 
-  meter.feed([1.0; 500])
-  meter.feed([0.0; 500])
+  meter.feed(steady(1.0, 500))
+  meter.feed(steady(0.0, 500))
   expect meter.reading(0).bar.is_near(0.368, 0.001)
 }
 
 test "power is averaged over its own time" {
   var meter = Meter.new(Settings { ..mono, averaging: 50ms })
-  meter.feed([2.0; 50])
+  meter.feed(steady(2.0, 50))
   expect meter.reading(0).rms.powi(2).is_near(4.0 * 0.632, 0.001)
 }
 
@@ -57,24 +55,24 @@ test "a sample that isn't finite is silence to the bar and the power" {
 
 test "an infinity doesn't jam the bar" {
   var meter = Meter.new(mono)
-  meter.feed([0.5; 5000])
+  meter.feed(steady(0.5, 5000))
   meter.feed([F32.infinity(), 0.5])
   expect meter.reading(0).bar.is_near(0.498, 0.0005)
 }
 
 test "the levels fall from a huge sample at their usual speeds, even after a clear and a restart" {
   var meter = Meter.new(mono)
-  meter.feed([0.5; 5000])
+  meter.feed(steady(0.5, 5000))
   meter.feed([F32(2.0).powi(127)])
   if each(false, true) {
     meter.clear_overloads(0)
     meter.restart_long_term(0)
   }
 
-  meter.feed(List.filled(25_000, F32(0.5)))
+  meter.feed(steady(0.5, 25_000))
   expect meter.reading(0).bar.is_near(10.9, 0.05)
 
-  meter.feed([0.5; 1000])
+  meter.feed(steady(0.5, 1000))
   reading = meter.reading(0)
   expect reading.bar.is_near(0.87, 0.005)
   expect reading.rms > 1.0 and reading.peak > 1.0
@@ -91,10 +89,10 @@ test "a block may end partway through the channels" {
 test "a click is held for the hold time, and then sinks by its own release" {
   var meter = Meter.new(Settings { ..mono, peak_hold: 50ms, peak_release: 200ms })
   meter.feed([-0.5])
-  meter.feed([0.0; 50])
+  meter.feed(steady(0.0, 50))
   expect meter.reading(0).peak == 0.5
 
-  meter.feed([0.0; 200])
+  meter.feed(steady(0.0, 200))
   expect meter.reading(0).peak.is_near(0.5 * 0.3679, 1e-4)
 }
 
@@ -110,7 +108,7 @@ test "a hold time is rounded up to whole samples" {
 // The long-term level after each part's level has lasted for its number of samples.
 fn long_term(settings: Settings, parts: [(F32, Size)]) -> F64? {
   var meter = Meter.new(settings)
-  for (level, samples) in parts { meter.feed(List.filled(samples, level)) }
+  for (level, samples) in parts { meter.feed(steady(level, samples)) }
   meter.reading(0).long_term
 }
 
@@ -219,7 +217,7 @@ test "a pause above the noise floor lowers the gate, and one at the floor doesn'
 test "levels come back in the samples' unit, however small or large" {
   sample = each(F32.from_bits(1), 1e-20, 32_768.0, F32.max_value())
   var meter = Meter.new(mono)
-  meter.feed(List.filled(10_000, -sample))
+  meter.feed(steady(-sample, 10_000))
   reading = meter.reading(0)
   for level in [reading.bar, reading.rms, reading.peak, reading.long_term else 0.0] {
     expect (level / F64(sample)).is_near(1.0, 1e-9)
@@ -237,19 +235,10 @@ test "one huge sample makes all the other stretches quiet" {
     and level.is_near(500.0, 0.001)
 }
 
-// Feeds a steady level for one stretch, which has to be the first that counts.
-fn expect_first_stretch(edit meter: Meter, level: F32) {
-  meter.feed([level; 399])
-  expect meter.reading(0).long_term is none
-
-  meter.feed([level])
-  expect meter.reading(0).long_term == F64(level)
-}
-
 test "a restart forgets a huge sample, and keeps the other readings" {
   var meter = Meter.new(mono)
   meter.feed([10_000.0])
-  meter.feed([0.5; 999])
+  meter.feed(steady(0.5, 999))
   before = meter.reading(0)
   expect before.long_term is some(level) and level.is_near(500.00025, 1e-6)
 
@@ -257,23 +246,23 @@ test "a restart forgets a huge sample, and keeps the other readings" {
   expect meter.reading(0)
     == Reading { ..before, long_term: none, peak: 10_000.0, overloads: 1, is_latched: true }
 
-  expect_first_stretch(edit meter, 0.5)
+  expect_first_stretch(meter, 0.5, 400)
 }
 
 test "a restart forgets the unfinished stretch" {
   var meter = Meter.new(mono)
-  meter.feed([0.5; 450])
+  meter.feed(steady(0.5, 450))
   meter.feed([10_000.0])
   meter.restart_long_term(0)
-  expect_first_stretch(edit meter, 0.25)
+  expect_first_stretch(meter, 0.25, 400)
 }
 
 test "after a restart the gate works on levels far below the old ones" {
   var meter = Meter.new(mono)
-  meter.feed([1e30; 400])
+  meter.feed(steady(1e30, 400))
   meter.restart_long_term(0)
-  meter.feed([0.5; 400])
-  meter.feed([0.0625; 400])
+  meter.feed(steady(0.5, 400))
+  meter.feed(steady(0.0625, 400))
   expect meter.reading(0).long_term == 0.5
 }
 
@@ -295,7 +284,7 @@ test "a run of overloads carries on through a restart" {
   expect meter.reading(0) is Reading { overloads: 1, is_latched: true, .. }
 
   meter.restart_long_term(0)
-  meter.feed([2.0; 5])
+  meter.feed(steady(2.0, 5))
   expect meter.reading(0) is Reading { overloads: 1, is_latched: true, .. }
 }
 
@@ -303,10 +292,11 @@ test "a new meter can be restarted twice, and a clear isn't a restart" {
   var meter = Meter.new(Settings { ..mono, noise_floor: 0.125 })
   meter.restart_long_term(0)
   meter.restart_long_term(0)
-  meter.feed([0.125; 400])
+  meter.feed(steady(0.125, 400))
   expect meter.reading(0).long_term is none
-  expect_first_stretch(edit meter, 0.25)
+  expect_first_stretch(meter, 0.25, 400)
 
+  meter.feed(steady(0.25, 400))
   meter.clear_overloads(0)
   expect meter.reading(0).long_term == 0.25
 }
@@ -330,7 +320,7 @@ test "a sample that isn't finite counts toward a run like any other overloaded o
 test "a run that spans blocks is one overload, latched until its own channel is cleared" {
   var meter = Meter.new(Settings { ..mono, channels: 2, overload_level: 8.0, overload_run: 2 })
   for _ in 0..5 { meter.feed([7.0, -9.0]) }
-  meter.feed(List.filled(20_000, F32(0.0)))
+  meter.feed(steady(0.0, 20_000))
   expect not meter.reading(0).is_latched
 
   meter.clear_overloads(0)
@@ -403,7 +393,7 @@ test "a bad channel count is named even if the rate is bad too" {
 
 test "the last of 65,535 channels works like any other" {
   var meter = Meter.new(Settings { ..mono, channels: 65_535 })
-  meter.feed_channel(65_534, [0.5; 400])
+  meter.feed_channel(65_534, steady(0.5, 400))
   expect meter.reading(65_534).long_term == 0.5
 
   meter.restart_long_term(65_534)

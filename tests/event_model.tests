@@ -3,6 +3,7 @@
 
 import meters { Event, Meter, Settings }
 import random { Rng }
+import ./helpers { steady }
 
 // One channel's samples, and how many of them came before its last clear and before each end.
 data Recording { samples: List<F32> = [], cleared_at: Int = 0, ends: List<Int> = [] }
@@ -41,7 +42,7 @@ fn groups_in(samples: [F32], ends: [Int], settings: Settings) -> List<List<Run>>
 
 fn events_in(samples: [F32], ends: [Int], settings: Settings) -> List<Event> {
   // If anything could add to an event, then overloading from now on does.
-  later = groups_in(samples + List.filled(settings.overload_run, F32.infinity()), ends, settings)
+  later = groups_in(samples + steady(F32.infinity(), settings.overload_run), ends, settings)
 
   var events = List<Event>()
   for number, runs in groups_in(samples, ends, settings) {

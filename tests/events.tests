@@ -2,15 +2,10 @@
 
 import math { tau }
 import meters { Event, Meter, Reading, Settings }
+import ./helpers { fed, mono, steady }
 
-// One sample lasts a millisecond.
-const mono = Settings { sample_rate: 1000.0, event_gap: 3ms }
-
-fn fed(settings: Settings, samples: [F32]) -> Meter {
-  var meter = Meter.new(settings)
-  meter.feed(samples)
-  meter
-}
+// Runs join if no more than three samples lie between them.
+const short_gap = Settings { ..mono, event_gap: 3ms }
 
 fn open(start: Int, length: Int, peak: F64, runs: Int) -> Event {
   Event { start, length, peak, runs, is_over: false }
@@ -31,18 +26,18 @@ fn kept(meter: Meter, channel: Int = 0) -> List<Event> {
 }
 
 test "a new meter has no events" {
-  meter = Meter.new(mono)
+  meter = Meter.new(short_gap)
   expect meter.event_count(0) == 0 and meter.event(0, each(-1, 0)) is none
   expect meter.worst_event(0) is none
 }
 
 test "a motor's stall is one event, which is over once the gap has passed" {
-  var meter = fed(Settings { sample_rate: 2000.0, overload_level: 25.0 }, [0.0; 1000])
+  var meter = fed(Settings { sample_rate: 2000.0, overload_level: 25.0 }, steady(0.0, 1000))
   meter.feed(List.filled_by(4000, i => F32(40.0 * (tau * F64(i) / 40.0).sin())))
   expect meter.reading(0) is Reading { overloads: 200, events: 1, .. }
   expect kept(meter) == [open(1005, 3991, 40.0, 200)]
 
-  meter.feed([0.0; 196])
+  meter.feed(steady(0.0, 196))
   expect meter.event(0, 0) == open(1005, 3991, 40.0, 200)
 
   meter.feed([0.0])
@@ -52,7 +47,7 @@ test "a motor's stall is one event, which is over once the gap has passed" {
 const three_runs: List<F32> = [2.0, 0.0, 0.0, 0.0, -3.0, 0.0, 0.0, 0.0, 0.0, 1.5]
 
 test "a run joins an event across the gap, rounded up to whole samples, and no further" {
-  meter = fed(Settings { ..mono, event_gap: each(3ms, 2500us) }, three_runs)
+  meter = fed(Settings { ..short_gap, event_gap: each(3ms, 2500us) }, three_runs)
   expect kept(meter) == [over(0, 5, 3.0, 2), open(9, 1, 1.5, 1)]
   expect meter.event(0, each(Int.min_value(), -1, 2, Int.max_value())) is none
 }
@@ -62,18 +57,19 @@ test "a gap that's a whole number of samples at the rate as written is that many
     each((110, [open(0, 112, 3.0, 2)]), (111, [over(0, 1, 2.0, 1), open(112, 1, 3.0, 1)]))
 
   var meter = fed(Settings { sample_rate: 1.1, event_gap: 100s }, [2.0])
-  meter.feed(List.filled(zeros, F32(0.0)))
+  meter.feed(steady(0.0, zeros))
   meter.feed([3.0])
   expect kept(meter) == events
 }
 
 test "with no gap, each run is its own event" {
-  expect kept(fed(Settings { ..mono, event_gap: 0s }, three_runs))
+  expect kept(fed(Settings { ..short_gap, event_gap: 0s }, three_runs))
     == [over(0, 1, 2.0, 1), over(4, 1, 3.0, 1), open(9, 1, 1.5, 1)]
 }
 
 test "a short burst is part of the gap, but keeps an event open while it could become a run" {
-  var meter = fed(Settings { ..mono, overload_run: 3 }, [4.0, 2.0, 2.0, 0.0, 9.0, 0.0, 5.0, 2.0])
+  var meter =
+    fed(Settings { ..short_gap, overload_run: 3 }, [4.0, 2.0, 2.0, 0.0, 9.0, 0.0, 5.0, 2.0])
   expect kept(meter) == [open(0, 3, 4.0, 1)]
 
   (next, expected) = each((F32(2.0), open(0, 9, 5.0, 2)), (F32(0.0), over(0, 3, 4.0, 1)))
@@ -82,7 +78,7 @@ test "a short burst is part of the gap, but keeps an event open while it could b
 }
 
 test "the log keeps only the latest events, but the earliest of the highest is still the worst" {
-  var meter = Meter.new(Settings { ..mono, events_kept: 2 })
+  var meter = Meter.new(Settings { ..short_gap, events_kept: 2 })
   for sample in [F32(2.0), 7.0, 7.0, 3.0, 4.0] { meter.feed([sample, 0.0, 0.0, 0.0, 0.0]) }
   expect meter.event_count(0) == 5 and meter.reading(0).events == 5
   expect meter.event(0, each(0..=2)) is none
@@ -92,7 +88,7 @@ test "the log keeps only the latest events, but the earliest of the highest is s
 }
 
 test "an event carries on through a clear, and is shown whole but isn't counted twice" {
-  var meter = fed(mono, [6.0, 0.0])
+  var meter = fed(short_gap, [6.0, 0.0])
   meter.clear_overloads(0)
   expect meter.reading(0).events == 0 and meter.worst_event(0) is none
   expect meter.event(0, 0) == open(0, 1, 6.0, 1)
@@ -101,7 +97,7 @@ test "an event carries on through a clear, and is shown whole but isn't counted 
   expect meter.reading(0) is Reading { overloads: 1, events: 0, is_latched: true, .. }
   expect meter.worst_event(0) == open(0, 3, 6.0, 2)
 
-  meter.feed([0.0; 4])
+  meter.feed(steady(0.0, 4))
   meter.clear_overloads(0)
   meter.restart_long_term(0)
   meter.feed([3.0])
@@ -110,14 +106,14 @@ test "an event carries on through a clear, and is shown whole but isn't counted 
 }
 
 test "an event counts after a clear that came partway to its first run" {
-  var meter = fed(Settings { ..mono, overload_run: 3 }, [8.0, 2.0])
+  var meter = fed(Settings { ..short_gap, overload_run: 3 }, [8.0, 2.0])
   meter.clear_overloads(0)
   meter.feed([2.0])
   expect meter.reading(0).events == 1 and meter.worst_event(0) == open(0, 3, 8.0, 1)
 }
 
 test "a NaN has no magnitude, and an infinity does" {
-  var meter = fed(mono, [F32.nan()])
+  var meter = fed(short_gap, [F32.nan()])
   expect meter.worst_event(0) == open(0, 1, 0.0, 1)
 
   meter.feed([0.0, 0.0, 0.0, 0.0, F32.nan(), 2.0, 0.0, 0.0, 0.0, 0.0, -F32.infinity()])
@@ -126,7 +122,7 @@ test "a NaN has no magnitude, and an infinity does" {
 }
 
 test "each channel numbers its own samples, however they're fed" {
-  var meter = fed(Settings { ..mono, channels: 2 }, [0.0, 0.0, 0.0, 2.0, 3.0])
+  var meter = fed(Settings { ..short_gap, channels: 2 }, [0.0, 0.0, 0.0, 2.0, 3.0])
   meter.feed_channel(1, [0.0, 4.0])
   meter.feed([5.0])
   expect kept(meter, 0) == [open(2, 1, 3.0, 1)]
@@ -134,7 +130,7 @@ test "each channel numbers its own samples, however they're fed" {
 }
 
 test "an end makes an event over at once, and later runs gather into a new one" {
-  var meter = fed(mono, [2.0, 0.0])
+  var meter = fed(short_gap, [2.0, 0.0])
   expect kept(meter) == [open(0, 1, 2.0, 1)]
 
   meter.end_event(0)
@@ -147,7 +143,7 @@ test "an end makes an event over at once, and later runs gather into a new one" 
 }
 
 test "an end does nothing to a new meter, and two are the same as one" {
-  var meter = Meter.new(mono)
+  var meter = Meter.new(short_gap)
   meter.end_event(0)
   expect meter.event_count(0) == 0
 
@@ -160,7 +156,7 @@ test "an end does nothing to a new meter, and two are the same as one" {
 }
 
 test "ending an event that's already over doesn't end the next" {
-  var meter = fed(mono, [2.0, 0.0, 0.0, 0.0, 0.0])
+  var meter = fed(short_gap, [2.0, 0.0, 0.0, 0.0, 0.0])
   expect kept(meter) == [over(0, 1, 2.0, 1)]
 
   meter.end_event(0)
@@ -169,7 +165,7 @@ test "ending an event that's already over doesn't end the next" {
 }
 
 test "an end divides two long runs that would have been one event" {
-  var meter = fed(Settings { ..mono, overload_run: 3 }, [4.0, 2.0, 2.0, 0.0, 9.0, 0.0])
+  var meter = fed(Settings { ..short_gap, overload_run: 3 }, [4.0, 2.0, 2.0, 0.0, 9.0, 0.0])
   var never_ended = copy meter
   meter.end_event(0)
   meter.feed([5.0, 2.0, 2.0, 0.0])
@@ -179,7 +175,7 @@ test "an end divides two long runs that would have been one event" {
 }
 
 test "neither a clear nor a restart undoes an end" {
-  var meter = fed(mono, [6.0, 0.0])
+  var meter = fed(short_gap, [6.0, 0.0])
   is_cleared_first = each(false, true)
   if is_cleared_first { meter.clear_overloads(0) }
   meter.end_event(0)
@@ -191,7 +187,7 @@ test "neither a clear nor a restart undoes an end" {
 }
 
 test "an ended event is still over as the worst, after the log has dropped it" {
-  var meter = fed(Settings { ..mono, events_kept: 1, event_gap: 1h }, [7.0, 0.0])
+  var meter = fed(Settings { ..short_gap, events_kept: 1, event_gap: 1h }, [7.0, 0.0])
   meter.end_event(0)
   meter.feed([2.0, 0.0])
   expect meter.event(0, 0) is none and meter.event(0, 1) == open(2, 1, 2.0, 1)
@@ -199,7 +195,7 @@ test "an ended event is still over as the worst, after the log has dropped it" {
 }
 
 test "an end leaves the other channels and the turn alone" {
-  var meter = fed(Settings { ..mono, channels: 2 }, [2.0, 3.0, 0.0, 0.0, 0.0])
+  var meter = fed(Settings { ..short_gap, channels: 2 }, [2.0, 3.0, 0.0, 0.0, 0.0])
   meter.end_event(0)
   meter.feed([5.0, 4.0, 0.0, 0.0])
   expect kept(meter, 0) == [over(0, 1, 2.0, 1), open(3, 1, 4.0, 1)]
@@ -207,7 +203,7 @@ test "an end leaves the other channels and the turn alone" {
 }
 
 test "an end takes up no sample, and changes no level" {
-  settings = Settings { ..mono, stretch: 4ms }
+  settings = Settings { ..short_gap, stretch: 4ms }
   var meter = fed(settings, [2.0, 0.0])
   meter.end_event(0)
   meter.feed([0.0, 0.0])
@@ -216,7 +212,7 @@ test "an end takes up no sample, and changes no level" {
 }
 
 test "an event that's ended during a run keeps all of that run, and is over when it stops" {
-  var meter = fed(mono, [2.0])
+  var meter = fed(short_gap, [2.0])
   meter.end_event(0)
   expect kept(meter) == [open(0, 1, 2.0, 1)]
 
@@ -228,7 +224,7 @@ test "an event that's ended during a run keeps all of that run, and is over when
 }
 
 test "a run that carries on through an end and a clear closes the latch, and gives a worst event" {
-  var meter = fed(mono, [6.0])
+  var meter = fed(short_gap, [6.0])
   meter.end_event(0)
   meter.clear_overloads(0)
   meter.feed([2.0])
@@ -237,7 +233,7 @@ test "a run that carries on through an end and a clear closes the latch, and giv
 }
 
 test "a short burst can't keep an ended event open, and begins a new one if it becomes a run" {
-  var meter = fed(Settings { ..mono, overload_run: 3 }, [4.0, 2.0, 2.0, 0.0, 9.0, 2.0])
+  var meter = fed(Settings { ..short_gap, overload_run: 3 }, [4.0, 2.0, 2.0, 0.0, 9.0, 2.0])
   meter.end_event(0)
   expect kept(meter) == [over(0, 3, 4.0, 1)]
 
@@ -247,7 +243,7 @@ test "a short burst can't keep an ended event open, and begins a new one if it b
 
 // A stereo take that was cut short in its second frame, after which both channels were reset.
 fn after_cut_take() -> Meter {
-  var meter = fed(Settings { sample_rate: 1000.0, channels: 2 }, [0.0, 0.0, 0.0])
+  var meter = fed(Settings { ..mono, channels: 2 }, [0.0, 0.0, 0.0])
   for channel in 0..2 {
     meter.end_event(channel)
     meter.clear_overloads(channel)
@@ -273,7 +269,7 @@ test "unless a frame is started, the next take carries on where the last one sto
 }
 
 test "starting a frame adds and drops no sample, and does nothing on channel 0's turn" {
-  var meter = Meter.new(Settings { sample_rate: 1000.0, channels: 3 })
+  var meter = Meter.new(Settings { ..mono, channels: 3 })
   meter.start_frame()
   meter.feed([0.0, 2.0, 0.0])
   meter.start_frame()

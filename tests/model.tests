@@ -3,6 +3,7 @@
 
 import meters { Meter, Settings }
 import random { Rng }
+import ./helpers { steady }
 
 fn magnitude(sample: F32) -> F64 {
   if sample.is_finite() { F64(sample).abs() } else { 0.0 }
@@ -62,7 +63,7 @@ fn any_time(edit rng: Rng, samples: Int, rate: Int) -> Duration {
 
 fn any_rate(edit rng: Rng) -> Int { [3, 1000, 44_100, 48_000, 2_000_000][rng.below(5)] }
 
-fn any_settings(edit rng: Rng, unit: F64) -> Settings {
+fn any_settings_for_averages(edit rng: Rng, unit: F64) -> Settings {
   rate = any_rate(edit rng)
   Settings {
     sample_rate: F64(rate),
@@ -87,7 +88,7 @@ fn any_block(edit rng: Rng, unit: F64) -> List<F32> {
 fn expect_agreement(seed: u32) {
   var rng = random.new(seed)
   unit = F64(10.0).powi(rng.below(61) - 30)
-  settings = any_settings(edit rng, unit)
+  settings = any_settings_for_averages(edit rng, unit)
   rate = settings.sample_rate
 
   var meter = Meter.new(settings), levels = List<F64>()
@@ -129,7 +130,7 @@ test "a gate of any depth is judged to within 0.5 dB, over all of an F32's range
 test "the long-term level agrees with a slow one that forgets at each restart" (seed: u32) {
   var rng = random.new(seed)
   unit = F64(10.0).powi(rng.below(41) - 30)
-  settings = any_settings(edit rng, unit)
+  settings = any_settings_for_averages(edit rng, unit)
 
   var meter = Meter.new(settings)
   for _ in 0..4 {
@@ -180,7 +181,7 @@ fn expect_ideal_peak(seed: u32) {
   var meter = Meter.new(settings), samples = List<F32>()
   for _ in 0..12 {
     // The pause lets a block's peaks run out their hold.
-    block = any_block(edit rng, unit) + List.filled(rng.below(2 * hold + 3), F32(0.0))
+    block = any_block(edit rng, unit) + steady(0.0, rng.below(2 * hold + 3))
     meter.feed(block)
     samples += block
 

@@ -2,11 +2,12 @@
 
 import meters { Meter, Settings }
 import random { Rng }
+import ./helpers { mono, steady }
 
-// One sample lasts a millisecond, and each time is short enough to pass often in a test.
-fn any_settings(edit rng: Rng) -> Settings {
+// Each time is short enough to pass often in a test.
+fn any_quick_settings(edit rng: Rng) -> Settings {
   Settings {
-    sample_rate: 1000.0,
+    ..mono,
     channels: 1 + rng.below(3),
     attack: rng.below(5) * 1ms,
     release: rng.below(50) * 1ms,
@@ -46,7 +47,7 @@ fn any_blocks(edit rng: Rng, samples: [F32]) -> List<List<F32>> {
 
 test "readings don't depend on the blocks" (seed: u32) {
   var rng = random.new(seed)
-  settings = any_settings(edit rng)
+  settings = any_quick_settings(edit rng)
   samples = any_signal(edit rng, 700)
 
   var whole = Meter.new(settings), divided = Meter.new(settings)
@@ -57,7 +58,7 @@ test "readings don't depend on the blocks" (seed: u32) {
 
 test "a channel reads as it would alone, whether it's interleaved or fed by itself" (seed: u32) {
   var rng = random.new(seed)
-  settings = any_settings(edit rng)
+  settings = any_quick_settings(edit rng)
   signals = List.filled_by(settings.channels, _ => any_signal(edit rng, 300))
 
   var interleaved = Meter.new(settings), separate = Meter.new(settings)
@@ -76,7 +77,7 @@ test "a channel reads as it would alone, whether it's interleaved or fed by itse
 
 test "each take's samples reach their own channels, wherever the last one was cut" (seed: u32) {
   var rng = random.new(seed)
-  settings = any_settings(edit rng)
+  settings = any_quick_settings(edit rng)
 
   var meter = Meter.new(settings), separate = Meter.new(settings)
   for _ in 0..6 {
@@ -96,7 +97,7 @@ test "each take's samples reach their own channels, wherever the last one was cu
 
 test "a peak is never below a sample within its hold time" (seed: u32) {
   var rng = random.new(seed)
-  settings = any_settings(edit rng)
+  settings = any_quick_settings(edit rng)
   samples = any_signal(edit rng, 400)
 
   var meter = Meter.new(settings)
@@ -110,7 +111,7 @@ test "a peak is never below a sample within its hold time" (seed: u32) {
 
 test "each run is counted once and stays latched, wherever the clears fall" (seed: u32) {
   var rng = random.new(seed)
-  settings = any_settings(edit rng)
+  settings = any_quick_settings(edit rng)
   samples = any_signal(edit rng, 700)
 
   var meter = Meter.new(settings), cleared = 0
@@ -132,7 +133,7 @@ test "each run is counted once and stays latched, wherever the clears fall" (see
 
 test "a restart gives a new meter's long-term level, and changes no other reading" (seed: u32) {
   var rng = random.new(seed)
-  settings = any_settings(edit rng)
+  settings = any_quick_settings(edit rng)
   channel = rng.below(settings.channels)
 
   // `fresh` gets only the channel's samples since its last restart.
@@ -161,7 +162,7 @@ test "a restart gives a new meter's long-term level, and changes no other readin
 
 test "an end changes no reading but its own channel's later count of events" (seed: u32) {
   var rng = random.new(seed)
-  settings = any_settings(edit rng)
+  settings = any_quick_settings(edit rng)
   channel = rng.below(settings.channels)
 
   var meter = Meter.new(settings), never_ended = Meter.new(settings)
@@ -191,12 +192,11 @@ test "any steady level is silent at the noise floor, and heard just above it" (s
   if not louder.is_finite() { return }
 
   length = 1 + rng.below(2000)
-  var meter =
-    Meter.new(Settings { sample_rate: 1000.0, stretch: length * 1ms, noise_floor: F64(idle) })
-  meter.feed(List.filled(3 * length, sample))
+  var meter = Meter.new(Settings { ..mono, stretch: length * 1ms, noise_floor: F64(idle) })
+  meter.feed(steady(sample, 3 * length))
   expect meter.reading(0).long_term is none
 
-  meter.feed(List.filled(length, louder))
+  meter.feed(steady(louder, length))
   expect meter.reading(0).long_term is some(level) and (level / F64(louder)).is_near(1.0, 1e-12)
 }
 
@@ -206,15 +206,15 @@ fn expect_at_floor(written: Str) {
   idle = written.to_f32() else panic("it's within an F32's range")
   louder = idle.nextafter(F32.infinity())
 
-  var meter = Meter.new(Settings { sample_rate: 1000.0, noise_floor })
-  meter.feed(List.filled(400, idle) + List.filled(400, -idle))
+  var meter = Meter.new(Settings { ..mono, noise_floor })
+  meter.feed(steady(idle, 400) + steady(-idle, 400))
   expect meter.reading(0).long_term is none
 
-  meter.feed(List.filled(400, louder))
+  meter.feed(steady(louder, 400))
   heard = meter.reading(0).long_term
   expect heard is some(level) and (level / F64(louder)).is_near(1.0, 1e-12)
 
-  meter.feed(List.filled(4000, idle))
+  meter.feed(steady(idle, 4000))
   expect meter.reading(0).long_term == heard
 }
 
@@ -231,8 +231,8 @@ test "that holds for a number whose F64 is just halfway between two F32s" {
 test "a stretch that's between the floor and the sample just under it is left out" {
   // The F32 nearest to 0.01 is under it by a quarter of the step to the next.
   idle: F32 = 0.01
-  var meter = Meter.new(Settings { sample_rate: 1000.0, noise_floor: 0.01 })
-  meter.feed(List.filled(360, idle) + List.filled(40, idle.nextafter(1.0)))
+  var meter = Meter.new(Settings { ..mono, noise_floor: 0.01 })
+  meter.feed(steady(idle, 360) + steady(idle.nextafter(1.0), 40))
   expect meter.reading(0).long_term is none
 }
 
@@ -246,11 +246,7 @@ test "a stretch of any shape is silent with its rms at the floor, and heard abov
   var samples = List<F32>()
   for _ in 0..1 + rng.below(4000) { samples += shapes[rng.below(4)].map(times => times * unit) }
 
-  settings = Settings {
-    sample_rate: 1000.0,
-    stretch: samples.size * 1ms,
-    noise_floor: F64(5.0 * unit),
-  }
+  settings = Settings { ..mono, stretch: samples.size * 1ms, noise_floor: F64(5.0 * unit) }
 
   var meter = Meter.new(settings)
   meter.feed(samples + samples)
@@ -264,14 +260,14 @@ test "a stretch of any shape is silent with its rms at the floor, and heard abov
 test "stretches at or below the floor change no long-term level, then or later" (seed: u32) {
   var rng = random.new(seed)
   thousandths = rng.below(1000)
-  settings = Settings { ..any_settings(edit rng), noise_floor: F64(thousandths) / 1000.0 }
+  settings = Settings { ..any_quick_settings(edit rng), noise_floor: F64(thousandths) / 1000.0 }
   idle = F32(thousandths) / 1000.0
   length = settings.stretch.ms()
 
   var meter = Meter.new(settings), never_paused = Meter.new(settings)
   for _ in 0..40 {
     match rng.below(3) {
-      0 => meter.feed_channel(0, List.filled(length, idle))
+      0 => meter.feed_channel(0, steady(idle, length))
       1 => meter.feed_channel(0, List.filled_by(length, _ => idle * F32(2.0 * rng.float() - 1.0)))
       else => {
         stretch = any_signal(edit rng, length)
@@ -288,7 +284,7 @@ test "the bar, the rms and the peak recover from any samples in time" (samples: 
   var meter = Meter.new(Settings { sample_rate: 2.0 })
   meter.feed(samples)
   meter.feed([F32.max_value(), F32.infinity(), F32.nan()])
-  meter.feed([0.5; 200])
+  meter.feed(steady(0.5, 200))
 
   reading = meter.reading(0)
   expect reading.bar.is_near(0.5, 1e-9) and reading.rms.is_near(0.5, 1e-9) and reading.peak == 0.5

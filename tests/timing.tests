@@ -3,6 +3,7 @@
 
 import meters { Meter, Settings }
 import random
+import ./helpers { expect_first_stretch, steady }
 
 // What's left of a step after one time constant, which is 1/e.
 const left_over = 0.36787944117144233
@@ -10,10 +11,6 @@ const left_over = 0.36787944117144233
 // A sample rate, and how many samples it has in 80ms.
 fn each_rate() -> (F64, Size) {
   each((37.5, 3), (1000.0, 80), (44_100.0, 3528), (48_000.0, 3840), (192_000.0, 15_360))
-}
-
-fn feed_steady(edit meter: Meter, level: F32, samples: Size) {
-  meter.feed(List.filled(samples, level))
 }
 
 // Feeds a click and then silence, until the peak first sinks. It returns how many silent samples
@@ -31,20 +28,20 @@ fn time_a_click(edit meter: Meter) -> Int? {
 test "the bar keeps its attack and release at any rate" {
   (sample_rate, per_80ms) = each_rate()
   var meter = Meter.new(Settings { sample_rate, attack: 80ms, release: 160ms })
-  feed_steady(edit meter, -1.0, per_80ms)
+  meter.feed(steady(-1.0, per_80ms))
   expect meter.reading(0).bar.is_near(1.0 - left_over, 1e-9)
 
-  feed_steady(edit meter, 0.0, 2 * per_80ms)
+  meter.feed(steady(0.0, 2 * per_80ms))
   expect meter.reading(0).bar.is_near((1.0 - left_over) * left_over, 1e-9)
 }
 
 test "power rises and falls by the averaging time at any rate" {
   (sample_rate, per_80ms) = each_rate()
   var meter = Meter.new(Settings { sample_rate, averaging: 80ms })
-  feed_steady(edit meter, 2.0, per_80ms)
+  meter.feed(steady(2.0, per_80ms))
   expect meter.reading(0).rms.powi(2).is_near(4.0 * (1.0 - left_over), 1e-9)
 
-  feed_steady(edit meter, 0.0, per_80ms)
+  meter.feed(steady(0.0, per_80ms))
   expect meter.reading(0).rms.powi(2).is_near(4.0 * (1.0 - left_over) * left_over, 1e-9)
 }
 
@@ -54,23 +51,13 @@ test "a peak keeps its hold and its release at any rate" {
   expect time_a_click(edit meter) is some(held) and per_80ms <= held <= per_80ms + per_80ms / 32
 
   // It has already sunk for one sample.
-  feed_steady(edit meter, 0.0, 2 * per_80ms - 1)
+  meter.feed(steady(0.0, 2 * per_80ms - 1))
   expect meter.reading(0).peak.is_near(left_over, 1e-9)
-}
-
-// Whether the first stretch finishes on exactly this sample.
-fn first_stretch_takes(settings: Settings, samples: Size) -> Bool {
-  var meter = Meter.new(settings)
-  feed_steady(edit meter, 0.5, samples - 1)
-  if meter.reading(0).long_term is not none { return false }
-
-  meter.feed([0.5])
-  meter.reading(0).long_term == 0.5
 }
 
 test "a stretch keeps its length at any rate" {
   (sample_rate, per_80ms) = each_rate()
-  expect first_stretch_takes(Settings { sample_rate, stretch: 400ms }, 5 * per_80ms)
+  expect_first_stretch(Meter.new(Settings { sample_rate, stretch: 400ms }), 0.5, 5 * per_80ms)
 }
 
 test "a hold and a stretch are rounded up to whole samples, to the microsecond" {
@@ -89,19 +76,19 @@ test "a hold and a stretch are rounded up to whole samples, to the microsecond" 
   settings = Settings { sample_rate, peak_hold: time, stretch: time }
   var meter = Meter.new(settings)
   expect time_a_click(edit meter) == samples
-  expect first_stretch_takes(settings, samples)
+  expect_first_stretch(Meter.new(settings), 0.5, samples)
 }
 
 test "a stretch that's a whole number of samples at the rate as written is that many" {
-  expect first_stretch_takes(Settings { sample_rate: 1.1, stretch: 100s }, 110)
-  expect first_stretch_takes(Settings { sample_rate: 0.07, stretch: 100s }, 7)
-  expect first_stretch_takes(Settings { sample_rate: 1.1, stretch: 100s + 1us }, 111)
+  expect_first_stretch(Meter.new(Settings { sample_rate: 1.1, stretch: 100s }), 0.5, 110)
+  expect_first_stretch(Meter.new(Settings { sample_rate: 0.07, stretch: 100s }), 0.5, 7)
+  expect_first_stretch(Meter.new(Settings { sample_rate: 1.1, stretch: 100s + 1us }), 0.5, 111)
 }
 
 test "so is a hold" {
   var meter = Meter.new(Settings { sample_rate: 0.07, peak_hold: 100s, peak_release: 0s })
   meter.feed([0.5])
-  feed_steady(edit meter, 0.0, 7)
+  meter.feed(steady(0.0, 7))
   expect meter.reading(0).peak == 0.5
 
   meter.feed([0.0])
@@ -112,7 +99,7 @@ test "so is a hold" {
 fn events_across(settings: Settings, samples: Size) -> Int {
   var meter = Meter.new(settings)
   meter.feed([2.0])
-  feed_steady(edit meter, 0.0, samples)
+  meter.feed(steady(0.0, samples))
   meter.feed([2.0])
   meter.event_count(0)
 }
@@ -121,7 +108,7 @@ fn expect_lasts(time: Duration, sample_rate: F64, samples: Size) {
   settings = Settings { sample_rate, peak_hold: time, stretch: time, event_gap: time }
   var meter = Meter.new(settings)
   expect time_a_click(edit meter) is some(held) and samples <= held <= samples + samples / 32
-  expect first_stretch_takes(settings, samples)
+  expect_first_stretch(Meter.new(settings), 0.5, samples)
   expect events_across(settings, samples) == 1 and events_across(settings, samples + 1) == 2
 }
 
