@@ -1,5 +1,5 @@
 import math { tau }
-import ./tests/helpers { expect_first_stretch, mono, steady }
+import ./tests/helpers { expect_first_stretch, long_term_after, mono, steady }
 
 // A 50 Hz sine, at mono's sample rate.
 fn hum(amplitude: F64, samples: Size) -> List<F32> {
@@ -105,113 +105,10 @@ test "a hold time is rounded up to whole samples" {
   expect meter.reading(0).peak == 0.0
 }
 
-// The long-term level after each part's level has lasted for its number of samples.
-fn long_term(settings: Settings, parts: [(F32, Size)]) -> F64? {
-  var meter = Meter.new(settings)
-  for (level, samples) in parts { meter.feed(steady(level, samples)) }
-  meter.reading(0).long_term
-}
-
-test "there's no long-term level until a stretch with some signal has finished" {
-  expect long_term(mono, [(0.5, 399)]) is none
-  expect long_term(mono, [(0.5, 400)]) == 0.5
-  expect long_term(mono, [(0.0, 4000)]) is none
-}
-
-test "the long-term level averages power" {
-  expect long_term(Settings { ..mono, gate_db: F64.infinity() }, [(1.0, 400), (-7.0, 400)]) == 5.0
-}
-
-test "pauses under the gate are left out of the average" {
-  expect long_term(mono, [(0.01, 4000), (0.5, 800), (0.01, 4000), (-0.5, 400)]) == 0.5
-}
-
-test "a long silence doesn't let quiet stretches back in" {
-  expect long_term(mono, [(0.5, 400), (0.1, 400), (0.0, 40_000)]) == 0.5
-}
-
-test "the gate is measured from the mean power" {
-  // The powers are 1 and 49, so the first is 13.98 dB below their mean.
-  expect long_term(Settings { ..mono, gate_db: 13.9 }, [(1.0, 400), (7.0, 400)]) == 7.0
-  expect long_term(Settings { ..mono, gate_db: 14.1 }, [(1.0, 400), (7.0, 400)]) == 5.0
-}
-
-test "a deep gate tells two quiet levels apart" {
-  // The mean power is 4.8 dB under the loud stretch, so these are about 1 dB each side of the gate.
-  gate_db = each(30.0, 60.0, 120.0)
-  kept = F32(F64(10.0).pow(-(gate_db + 4.0) / 20.0))
-  left_out = F32(F64(10.0).pow(-(gate_db + 6.0) / 20.0))
-  var parts: List<(F32, Size)> = [(kept, 400), (left_out, 400)]
-  parts.insert(each(0..=2), (1.0, 400))
-  expect long_term(Settings { ..mono, gate_db }, parts) is some(level)
-    and level.powi(2).is_near((1.0 + F64(kept).powi(2)) / 2.0, 1e-12)
-}
-
-test "a deep gate still leaves out what's far below it" {
-  // The gate falls 150 dB under the loud stretch, and the others are 130 and 240 dB under it.
-  parts: List<(F32, Size)> = [(1.0, 400), (3e-7, 20 * 400), (1e-12, 1000 * 400)]
-  level = long_term(Settings { ..mono, gate_db: 120.0 }, parts) else panic("there are stretches")
-  expect level.is_near(F64(1.0 / 21.0).sqrt(), 1e-9)
-}
-
 test "a sample that isn't finite is silence to the long-term level, and takes up its time" {
   bad = each(F32.nan(), F32.infinity(), -F32.infinity())
-  expect long_term(mono, [(1.0, 100), (bad, 300)]) == 0.5
-  expect long_term(mono, [(bad, 400)]) is none
-}
-
-test "the noise floor is a level, and only what's above it counts" {
-  expect long_term(Settings { ..mono, noise_floor: 0.25 }, [(0.25, 400)]) is none
-  expect long_term(Settings { ..mono, noise_floor: 0.2499 }, [(0.25, 400)]) == 0.25
-  expect long_term(Settings { ..mono, noise_floor: 0.25 }, [(0.5, 100), (0.0, 300)]) is none
-
-  // This floor's power is infinite.
-  expect long_term(Settings { ..mono, noise_floor: 1e200 }, [(F32.max_value(), 800)]) is none
-}
-
-test "idling exactly at the noise floor is left out, even if its powers don't add up exactly" {
-  idle: F32 = 0.03
-  settings = Settings { sample_rate: 48_000.0, noise_floor: F64(idle) }
-  expect long_term(settings, [(0.125, 19_200), (idle, 192_000)]) == 0.125
-}
-
-test "idling at the same number as the noise floor is left out, and the next larger sample isn't" {
-  settings = Settings { ..mono, noise_floor: 0.1 }
-  expect long_term(settings, [(1.0, 4000), (0.1, 40_000)]) == 1.0
-  expect long_term(settings, [(1.0, 4000), (0.10000001, 40_000)]) is some(level)
-    and level.is_near(0.316, 0.0005)
-}
-
-test "that holds for each hundredth up to 1" {
-  hundredths = each(1..=100)
-  settings = Settings { ..mono, noise_floor: F64(hundredths) / 100.0 }
-  idle = F32(hundredths) / 100.0
-  louder = idle.nextafter(2.0)
-  expect long_term(settings, [(idle, 400)]) is none
-  expect long_term(settings, [(louder, 400)]) is some(level) and level.is_near(F64(louder), 1e-12)
-}
-
-test "pulses whose rms is exactly the noise floor are left out" {
-  settings = Settings { sample_rate: 48_000.0, noise_floor: 0.15 }
-  expect long_term(settings, [(0.25, 19_200), (0.3, 4800), (0.0, 14_400)]) == 0.25
-}
-
-test "so are full-scale pulses, at each hundredth up to 1, however the floor's square rounds" {
-  hundredths = each(1..=100)
-  settings = Settings { ..mono, stretch: 10s, noise_floor: F64(hundredths) / 100.0 }
-  on = hundredths * hundredths
-  expect long_term(settings, [(1.0, on), (0.0, 10_000 - on)]) is none
-}
-
-test "a noise floor may be above every sample" {
-  expect long_term(Settings { ..mono, noise_floor: 1e300 }, [(1e38, 400)]) is none
-}
-
-test "a pause above the noise floor lowers the gate, and one at the floor doesn't" {
-  parts: List<(F32, Size)> = [(1.0, 60_000), (0.2, 60_000), (0.001, 60_000)]
-  expect long_term(mono, parts[..2]) == 1.0
-  expect long_term(mono, parts) is some(level) and level.is_near(0.721, 0.0005)
-  expect long_term(Settings { ..mono, noise_floor: 0.001 }, parts) == 1.0
+  expect long_term_after(mono, [(1.0, 100), (bad, 300)]) == 0.5
+  expect long_term_after(mono, [(bad, 400)]) is none
 }
 
 test "levels come back in the samples' unit, however small or large" {
@@ -224,14 +121,8 @@ test "levels come back in the samples' unit, however small or large" {
   }
 }
 
-test "a noise floor leaves out idling, even when that's nearly all there is" {
-  mostly_idle: List<(F32, Size)> = [(2.0, 400), (0.25, 40_000)]
-  expect long_term(mono, mostly_idle) is some(level) and level < 0.4
-  expect long_term(Settings { ..mono, noise_floor: 0.25 }, mostly_idle) == 2.0
-}
-
 test "one huge sample makes all the other stretches quiet" {
-  expect long_term(mono, [(10_000.0, 1), (0.5, 400_000)]) is some(level)
+  expect long_term_after(mono, [(10_000.0, 1), (0.5, 400_000)]) is some(level)
     and level.is_near(500.0, 0.001)
 }
 

@@ -22,3 +22,10 @@ pub fn expect_first_stretch(take meter: Meter, level: F32, samples: Size) {
   meter.feed([level])
   expect meter.reading(0).long_term == F64(level)
 }
+
+// The long-term level after each part's level has lasted for its number of samples.
+pub fn long_term_after(settings: Settings, parts: [(F32, Size)]) -> F64? {
+  var meter = Meter.new(settings)
+  for (level, samples) in parts { meter.feed(steady(level, samples)) }
+  meter.reading(0).long_term
+}

@@ -1,0 +1,48 @@
+// The long-term level: its stretches, its average and its gate.
+
+import meters { Settings }
+import ./helpers { long_term_after, mono }
+
+test "there's no long-term level until a stretch with some signal has finished" {
+  expect long_term_after(mono, [(0.5, 399)]) is none
+  expect long_term_after(mono, [(0.5, 400)]) == 0.5
+  expect long_term_after(mono, [(0.0, 4000)]) is none
+}
+
+test "the long-term level averages power" {
+  expect long_term_after(Settings { ..mono, gate_db: F64.infinity() }, [(1.0, 400), (-7.0, 400)])
+    == 5.0
+}
+
+test "pauses under the gate are left out of the average" {
+  expect long_term_after(mono, [(0.01, 4000), (0.5, 800), (0.01, 4000), (-0.5, 400)]) == 0.5
+}
+
+test "a long silence doesn't let quiet stretches back in" {
+  expect long_term_after(mono, [(0.5, 400), (0.1, 400), (0.0, 40_000)]) == 0.5
+}
+
+test "the gate is measured from the mean power" {
+  // The powers are 1 and 49, so the first is 13.98 dB below their mean.
+  expect long_term_after(Settings { ..mono, gate_db: 13.9 }, [(1.0, 400), (7.0, 400)]) == 7.0
+  expect long_term_after(Settings { ..mono, gate_db: 14.1 }, [(1.0, 400), (7.0, 400)]) == 5.0
+}
+
+test "a deep gate tells two quiet levels apart" {
+  // The mean power is 4.8 dB under the loud stretch, so these are about 1 dB each side of the gate.
+  gate_db = each(30.0, 60.0, 120.0)
+  kept = F32(F64(10.0).pow(-(gate_db + 4.0) / 20.0))
+  left_out = F32(F64(10.0).pow(-(gate_db + 6.0) / 20.0))
+  var parts: List<(F32, Size)> = [(kept, 400), (left_out, 400)]
+  parts.insert(each(0..=2), (1.0, 400))
+  expect long_term_after(Settings { ..mono, gate_db }, parts) is some(level)
+    and level.powi(2).is_near((1.0 + F64(kept).powi(2)) / 2.0, 1e-12)
+}
+
+test "a deep gate still leaves out what's far below it" {
+  // The gate falls 150 dB under the loud stretch, and the others are 130 and 240 dB under it.
+  parts: List<(F32, Size)> = [(1.0, 400), (3e-7, 20 * 400), (1e-12, 1000 * 400)]
+  level =
+    long_term_after(Settings { ..mono, gate_db: 120.0 }, parts) else panic("there are stretches")
+  expect level.is_near(F64(1.0 / 21.0).sqrt(), 1e-9)
+}
