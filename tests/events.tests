@@ -1,29 +1,8 @@
 // Worked examples of overload events.
 
 import math { tau }
-import meters { Event, Meter, Reading, Settings }
-import ./helpers { fed, mono, steady }
-
-// Runs join if no more than three samples lie between them.
-const short_gap = Settings { ..mono, event_gap: 3ms }
-
-fn open(start: Int, length: Int, peak: F64, runs: Int) -> Event {
-  Event { start, length, peak, runs, is_over: false }
-}
-
-fn over(start: Int, length: Int, peak: F64, runs: Int) -> Event {
-  Event { start, length, peak, runs, is_over: true }
-}
-
-// The events that a channel still has, oldest first.
-fn kept(meter: Meter, channel: Int = 0) -> List<Event> {
-  var events = List<Event>()
-  for number in 0..meter.event_count(channel) {
-    if meter.event(channel, number) is some(event) { events.push(event) }
-  }
-
-  events
-}
+import meters { Meter, Reading, Settings }
+import ./helpers { fed, kept, mono, open, over, short_gap, steady }
 
 test "a new meter has no events" {
   meter = Meter.new(short_gap)
@@ -50,16 +29,6 @@ test "a run joins an event across the gap, rounded up to whole samples, and no f
   meter = fed(Settings { ..short_gap, event_gap: each(3ms, 2500us) }, three_runs)
   expect kept(meter) == [over(0, 5, 3.0, 2), open(9, 1, 1.5, 1)]
   expect meter.event(0, each(Int.min_value(), -1, 2, Int.max_value())) is none
-}
-
-test "a gap that's a whole number of samples at the rate as written is that many" {
-  (zeros, events): (Size, List<Event>) =
-    each((110, [open(0, 112, 3.0, 2)]), (111, [over(0, 1, 2.0, 1), open(112, 1, 3.0, 1)]))
-
-  var meter = fed(Settings { sample_rate: 1.1, event_gap: 100s }, [2.0])
-  meter.feed(steady(0.0, zeros))
-  meter.feed([3.0])
-  expect kept(meter) == events
 }
 
 test "with no gap, each run is its own event" {

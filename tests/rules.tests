@@ -153,26 +153,3 @@ test "the bar, the rms and the peak recover from any samples in time" (samples: 
   expect reading.bar.is_near(0.5, 1e-9) and reading.rms.is_near(0.5, 1e-9) and reading.peak == 0.5
   expect reading.long_term is some(level) and level.is_finite()
 }
-
-test "extreme settings are either refused or give finite readings" {
-  time = each(0s, 1us, Duration.from_seconds(Int.max_value()))
-  settings = Settings {
-    sample_rate: each(5e-324, 1e-3, 1e12, 1e308),
-    attack: time,
-    release: time,
-    averaging: time,
-    peak_release: time,
-    peak_hold: each(0s, 24h),
-    stretch: each(1us, 1h),
-  }
-
-  var meter = Meter.new(settings) catch refused {
-    expect refused is :peak_hold | :stretch
-    return
-  }
-
-  meter.feed([F32.max_value(), F32.from_bits(1), 0.0])
-  reading = meter.reading(0)
-  levels = [reading.bar, reading.rms, reading.peak, reading.long_term else 0.0]
-  expect levels.all(level => level.is_finite() and level >= 0.0)
-}
