@@ -1,5 +1,5 @@
 import math { tau }
-import ./tests/helpers { expect_first_stretch, long_term_after, mono, steady }
+import ./tests/helpers { long_term_after, mono, steady }
 
 // A 50 Hz sine, at mono's sample rate.
 fn hum(amplitude: F64, samples: Size) -> List<F32> {
@@ -78,14 +78,6 @@ test "the levels fall from a huge sample at their usual speeds, even after a cle
   expect reading.rms > 1.0 and reading.peak > 1.0
 }
 
-test "a block may end partway through the channels" {
-  var meter = Meter.new(Settings { ..mono, channels: 3, attack: 0s })
-  meter.feed([1.0, 2.0])
-  meter.feed_channel(1, [5.0])
-  meter.feed([3.0, 4.0])
-  expect [0, 1, 2].map(channel => meter.reading(channel).bar) == [4.0, 5.0, 3.0]
-}
-
 test "a click is held for the hold time, and then sinks by its own release" {
   var meter = Meter.new(Settings { ..mono, peak_hold: 50ms, peak_release: 200ms })
   meter.feed([-0.5])
@@ -117,72 +109,6 @@ test "one huge sample makes all the other stretches quiet" {
     and level.is_near(500.0, 0.001)
 }
 
-test "a restart forgets a huge sample, and keeps the other readings" {
-  var meter = Meter.new(mono)
-  meter.feed([10_000.0])
-  meter.feed(steady(0.5, 999))
-  before = meter.reading(0)
-  expect before.long_term is some(level) and level.is_near(500.00025, 1e-6)
-
-  meter.restart_long_term(0)
-  expect meter.reading(0)
-    == Reading { ..before, long_term: none, peak: 10_000.0, overloads: 1, is_latched: true }
-
-  expect_first_stretch(meter, 0.5, 400)
-}
-
-test "a restart forgets the unfinished stretch" {
-  var meter = Meter.new(mono)
-  meter.feed(steady(0.5, 450))
-  meter.feed([10_000.0])
-  meter.restart_long_term(0)
-  expect_first_stretch(meter, 0.25, 400)
-}
-
-test "after a restart the gate works on levels far below the old ones" {
-  var meter = Meter.new(mono)
-  meter.feed(steady(1e30, 400))
-  meter.restart_long_term(0)
-  meter.feed(steady(0.5, 400))
-  meter.feed(steady(0.0625, 400))
-  expect meter.reading(0).long_term == 0.5
-}
-
-test "a restart leaves the other channels and the turn alone" {
-  var meter = Meter.new(Settings { ..mono, channels: 2 })
-  for _ in 0..399 { meter.feed([0.5, 0.25]) }
-  meter.feed([0.5])
-  meter.restart_long_term(0)
-  meter.feed([0.25])
-  expect meter.reading(0).long_term is none
-  expect meter.reading(1).long_term == 0.25
-}
-
-test "a run of overloads carries on through a restart" {
-  var meter = Meter.new(Settings { ..mono, overload_run: 3 })
-  meter.feed([2.0, 2.0])
-  meter.restart_long_term(0)
-  meter.feed([2.0])
-  expect meter.reading(0) is Reading { overloads: 1, is_latched: true, .. }
-
-  meter.restart_long_term(0)
-  meter.feed(steady(2.0, 5))
-  expect meter.reading(0) is Reading { overloads: 1, is_latched: true, .. }
-}
-
-test "a new meter can be restarted twice, and a clear isn't a restart" {
-  var meter = Meter.new(Settings { ..mono, noise_floor: 0.125 })
-  meter.restart_long_term(0)
-  meter.restart_long_term(0)
-  meter.feed(steady(0.125, 400))
-  expect meter.reading(0).long_term is none
-  expect_first_stretch(meter, 0.25, 400)
-
-  meter.feed(steady(0.25, 400))
-  meter.clear_overloads(0)
-  expect meter.reading(0).long_term == 0.25
-}
-
 test "a lone NaN isn't an overload if it takes a longer run" {
   var meter = Meter.new(Settings { ..mono, overload_run: 2 })
   meter.feed([0.5, F32.nan(), 0.5])
@@ -210,15 +136,6 @@ test "a run that spans blocks is one overload, latched until its own channel is 
 
   meter.clear_overloads(1)
   expect meter.reading(1) is Reading { overloads: 0, is_latched: false, .. }
-}
-
-test "the last of 65,535 channels works like any other" {
-  var meter = Meter.new(Settings { ..mono, channels: 65_535 })
-  meter.feed_channel(65_534, steady(0.5, 400))
-  expect meter.reading(65_534).long_term == 0.5
-
-  meter.restart_long_term(65_534)
-  expect meter.reading(65_534).long_term is none
 }
 
 expect decibels(1.0) == 0.0

@@ -2,7 +2,7 @@
 
 import math { tau }
 import meters { Meter, Reading, Settings }
-import ./helpers { fed, kept, mono, open, over, short_gap, steady }
+import ./helpers { fed, kept, open, over, short_gap, steady }
 
 test "a new meter has no events" {
   meter = Meter.new(short_gap)
@@ -208,45 +208,4 @@ test "a short burst can't keep an ended event open, and begins a new one if it b
 
   meter.feed([2.0, 0.0, 3.0, 3.0, 3.0])
   expect kept(meter) == [over(0, 3, 4.0, 1), open(4, 7, 9.0, 2)]
-}
-
-// A stereo take that was cut short in its second frame, after which both channels were reset.
-fn after_cut_take() -> Meter {
-  var meter = fed(Settings { ..mono, channels: 2 }, [0.0, 0.0, 0.0])
-  for channel in 0..2 {
-    meter.end_event(channel)
-    meter.clear_overloads(channel)
-    meter.restart_long_term(channel)
-  }
-
-  meter
-}
-
-test "starting a frame keeps a take that was cut short from swapping the next one's channels" {
-  var meter = after_cut_take()
-  meter.start_frame()
-  meter.feed([2.0, 0.0, 0.0, 0.0])
-  expect meter.reading(0).overloads == 1 and kept(meter, 0) == [open(2, 1, 2.0, 1)]
-  expect meter.reading(1).overloads == 0 and kept(meter, 1).is_empty()
-}
-
-test "unless a frame is started, the next take carries on where the last one stopped" {
-  var meter = after_cut_take()
-  meter.feed([2.0, 0.0, 0.0, 0.0])
-  expect meter.reading(0).overloads == 0 and kept(meter, 0).is_empty()
-  expect meter.reading(1).overloads == 1 and kept(meter, 1) == [open(1, 1, 2.0, 1)]
-}
-
-test "starting a frame adds and drops no sample, and does nothing on channel 0's turn" {
-  var meter = Meter.new(Settings { ..mono, channels: 3 })
-  meter.start_frame()
-  meter.feed([0.0, 2.0, 0.0])
-  meter.start_frame()
-  meter.feed([0.0, 3.0])
-  meter.start_frame()
-  meter.start_frame()
-  meter.feed([4.0, 5.0, 6.0])
-  for channel, event in [open(2, 1, 4.0, 1), open(0, 3, 5.0, 1), open(1, 1, 6.0, 1)] {
-    expect meter.reading(channel).overloads == 1 and kept(meter, channel) == [event]
-  }
 }

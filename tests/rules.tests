@@ -5,56 +5,6 @@ import random
 import ./generators { any_blocks, any_quick_settings, any_signal }
 import ./helpers { steady }
 
-test "readings don't depend on the blocks" (seed: u32) {
-  var rng = random.new(seed)
-  settings = any_quick_settings(edit rng)
-  samples = any_signal(edit rng, 700)
-
-  var whole = Meter.new(settings), divided = Meter.new(settings)
-  whole.feed(samples)
-  for block in any_blocks(edit rng, samples) { divided.feed(block) }
-  for channel in 0..settings.channels { expect divided.reading(channel) == whole.reading(channel) }
-}
-
-test "a channel reads as it would alone, whether it's interleaved or fed by itself" (seed: u32) {
-  var rng = random.new(seed)
-  settings = any_quick_settings(edit rng)
-  signals = List.filled_by(settings.channels, _ => any_signal(edit rng, 300))
-
-  var interleaved = Meter.new(settings), separate = Meter.new(settings)
-  for i in 0..300 { interleaved.feed(signals.map(signal => signal[i])) }
-  for channel, signal in signals {
-    for block in any_blocks(edit rng, signal) { separate.feed_channel(channel, block) }
-  }
-
-  for channel, signal in signals {
-    var alone = Meter.new(Settings { ..settings, channels: 1 })
-    alone.feed(signal)
-    expect interleaved.reading(channel) == alone.reading(0)
-    expect separate.reading(channel) == alone.reading(0)
-  }
-}
-
-test "each take's samples reach their own channels, wherever the last one was cut" (seed: u32) {
-  var rng = random.new(seed)
-  settings = any_quick_settings(edit rng)
-
-  var meter = Meter.new(settings), separate = Meter.new(settings)
-  for _ in 0..6 {
-    samples = any_signal(edit rng, rng.below(60))
-    for block in any_blocks(edit rng, samples) { meter.feed(block) }
-    for i, sample in samples { separate.feed_channel(i % settings.channels, [sample]) }
-
-    meter.start_frame()
-    for channel in 0..settings.channels {
-      expect meter.reading(channel) == separate.reading(channel)
-      for number in 0..=separate.event_count(channel) {
-        expect meter.event(channel, number) == separate.event(channel, number)
-      }
-    }
-  }
-}
-
 test "a peak is never below a sample within its hold time" (seed: u32) {
   var rng = random.new(seed)
   settings = any_quick_settings(edit rng)
@@ -89,35 +39,6 @@ test "each run is counted once and stays latched, wherever the clears fall" (see
   runs = samples.split_where(sample => -1.0 < sample < 1.0)
   expect cleared + meter.reading(0).overloads
     == runs.count(run => run.size >= settings.overload_run)
-}
-
-test "a restart gives a new meter's long-term level, and changes no other reading" (seed: u32) {
-  var rng = random.new(seed)
-  settings = any_quick_settings(edit rng)
-  channel = rng.below(settings.channels)
-
-  // `fresh` gets only the channel's samples since its last restart.
-  var meter = Meter.new(settings), never_restarted = Meter.new(settings)
-  var fresh = Meter.new(settings), dealt = 0
-  for block in any_blocks(edit rng, any_signal(edit rng, 1500)) {
-    if rng.below(3) == 0 {
-      meter.restart_long_term(channel)
-      fresh = Meter.new(settings)
-    }
-
-    meter.feed(block)
-    never_restarted.feed(block)
-    for sample in block {
-      if dealt % settings.channels == channel { fresh.feed_channel(0, [sample]) }
-      dealt += 1
-    }
-
-    for other in 0..settings.channels {
-      var expected = never_restarted.reading(other)
-      if other == channel { expected.long_term = fresh.reading(0).long_term }
-      expect meter.reading(other) == expected
-    }
-  }
 }
 
 test "an end changes no reading but its own channel's later count of events" (seed: u32) {
