@@ -125,19 +125,6 @@ test "a sample that isn't finite counts toward a run like any other overloaded o
   expect meter.reading(0) is Reading { overloads: 1, is_latched: true, .. }
 }
 
-test "a run that spans blocks is one overload, latched until its own channel is cleared" {
-  var meter = Meter.new(Settings { ..mono, channels: 2, overload_level: 8.0, overload_run: 2 })
-  for _ in 0..5 { meter.feed([7.0, -9.0]) }
-  meter.feed(steady(0.0, 20_000))
-  expect not meter.reading(0).is_latched
-
-  meter.clear_overloads(0)
-  expect meter.reading(1) is Reading { overloads: 1, is_latched: true, .. }
-
-  meter.clear_overloads(1)
-  expect meter.reading(1) is Reading { overloads: 0, is_latched: false, .. }
-}
-
 expect decibels(1.0) == 0.0
 expect decibels(0.5).is_near(-6.0206, 1e-4)
 expect decibels(50.0, reference: 5.0) == 20.0

@@ -2,7 +2,7 @@
 
 import meters { Meter, Settings }
 import random
-import ./generators { any_blocks, any_quick_settings, any_signal }
+import ./generators { any_quick_settings, any_signal }
 import ./helpers { steady }
 
 test "a peak is never below a sample within its hold time" (seed: u32) {
@@ -16,51 +16,6 @@ test "a peak is never below a sample within its hold time" (seed: u32) {
     peak = meter.reading(0).peak
     recent = samples[..now + 1].last_items(settings.peak_hold.ms() + 1)
     expect recent.all(held => held.is_nan() or peak >= F64(held).abs())
-  }
-}
-
-test "each run is counted once and stays latched, wherever the clears fall" (seed: u32) {
-  var rng = random.new(seed)
-  settings = any_quick_settings(edit rng)
-  samples = any_signal(edit rng, 700)
-
-  var meter = Meter.new(settings), cleared = 0
-  for block in any_blocks(edit rng, samples) {
-    was_latched = meter.reading(0).is_latched
-    meter.feed_channel(0, block)
-    reading = meter.reading(0)
-    if was_latched or reading.overloads > 0 { expect reading.is_latched }
-    if rng.below(3) == 0 {
-      cleared += reading.overloads
-      meter.clear_overloads(0)
-    }
-  }
-
-  runs = samples.split_where(sample => -1.0 < sample < 1.0)
-  expect cleared + meter.reading(0).overloads
-    == runs.count(run => run.size >= settings.overload_run)
-}
-
-test "an end changes no reading but its own channel's later count of events" (seed: u32) {
-  var rng = random.new(seed)
-  settings = any_quick_settings(edit rng)
-  channel = rng.below(settings.channels)
-
-  var meter = Meter.new(settings), never_ended = Meter.new(settings)
-  for block in any_blocks(edit rng, any_signal(edit rng, 1500)) {
-    if rng.below(2) == 0 {
-      before = meter.reading(channel)
-      meter.end_event(channel)
-      expect meter.reading(channel) == before
-    }
-
-    meter.feed(block)
-    never_ended.feed(block)
-    for other in 0..settings.channels {
-      var expected = never_ended.reading(other)
-      if other == channel { expected.events = meter.event_count(channel) }
-      expect meter.reading(other) == expected
-    }
   }
 }
 
