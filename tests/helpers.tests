@@ -62,3 +62,11 @@ pub fn kept(meter: Meter, channel: Int = 0) -> List<Event> {
 
   events
 }
+
+// What's left of a step after one time constant, which is 1/e.
+pub const left_over = 0.36787944117144233
+
+// A sample rate, and how many samples it has in 80ms.
+pub fn each_rate() -> (F64, Size) {
+  each((37.5, 3), (1000.0, 80), (44_100.0, 3528), (48_000.0, 3840), (192_000.0, 15_360))
+}

@@ -1,7 +1,7 @@
 // The long-term level: its stretches, its average and its gate.
 
-import meters { Settings }
-import ./helpers { long_term_after, mono }
+import meters { Meter, Settings }
+import ./helpers { each_rate, expect_first_stretch, long_term_after, mono }
 
 test "there's no long-term level until a stretch with some signal has finished" {
   expect long_term_after(mono, [(0.5, 399)]) is none
@@ -45,4 +45,9 @@ test "a deep gate still leaves out what's far below it" {
   level =
     long_term_after(Settings { ..mono, gate_db: 120.0 }, parts) else panic("there are stretches")
   expect level.is_near(F64(1.0 / 21.0).sqrt(), 1e-9)
+}
+
+test "a stretch keeps its length at any rate" {
+  (sample_rate, per_80ms) = each_rate()
+  expect_first_stretch(Meter.new(Settings { sample_rate, stretch: 400ms }), 0.5, 5 * per_80ms)
 }
