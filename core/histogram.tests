@@ -32,11 +32,11 @@ fn kept_around(gate_db: F64) -> F64 {
   (loud / mean).round()
 }
 
-test "powers are told apart, however deep the gate" {
+test "powers each side of the gate are told apart, however deep it is" {
   expect kept_around(each(-127.0, -127.5, -3000.0)) == 2.0
 }
 
-test "they're still told apart among 10^12 powers that pull the mean down" {
+test "powers each side of the gate are told apart among 10^12 that pull the mean down" {
   gate_db = each(0.0, -10.0, -10.3, -120.0)
   loud_db = each(0.0, 0.25, 0.49)
   var histogram = Histogram.new(power_at(gate_db))

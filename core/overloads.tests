@@ -1,6 +1,6 @@
 // In a script, # is an overloaded sample, a dot is a normal one and c is a clear. It returns the
 // count and the latch.
-fn play(script: Str, shortest_run: Int) -> (Int, Bool) {
+fn count_and_latch(script: Str, shortest_run: Int) -> (Int, Bool) {
   var overloads = Overloads.new(1.0, shortest_run, 0, 1)
   for step in script.bytes {
     match step {
@@ -13,7 +13,7 @@ fn play(script: Str, shortest_run: Int) -> (Int, Bool) {
   (overloads.count, overloads.is_latched)
 }
 
-test play {
+test count_and_latch {
   "...", 1            => (0, false)
   "#", 1              => (1, true)
   "#####.......", 1   => (1, true)
@@ -28,7 +28,7 @@ test play {
   "##c#", 3           => (1, true)
 }
 
-test "a full count stays full, and doesn't panic" {
+test "a full count of overloads stays full, and doesn't panic" {
   log = EventLog.new(0, 1)
   var overloads = Overloads { level: 1.0, shortest_run: 1, log, count: Int.max_value() - 1 }
   for sample in [F32(2.0), 0.5, 2.0] {

@@ -19,7 +19,7 @@ test "a lower peak that arrives during a hold gets its own" {
   expect values(2, [8.0, 0.0, 7.0, 0.0, 0.0, 0.0]) == [8.0, 8.0, 8.0, 7.0, 7.0, 3.5]
 }
 
-test "a NaN is ignored, and an infinity is held and then dropped" {
+test "a peak ignores a NaN, and holds an infinity and then drops it" {
   expect values(1, [8.0, F32.nan(), F32.nan()]) == [8.0, 8.0, 4.0]
   expect values(1, [F32.infinity(), 1.0, 0.0]) == [F64.infinity(), F64.infinity(), 1.0]
 }
@@ -59,7 +59,7 @@ fn ideal(samples: [F32], hold: Int) -> F64 {
   highest
 }
 
-test "it lies between an ideal hold and one that's 1/32 longer" (hold: u8, seed: u8) {
+test "a peak lies between an ideal hold and one that's 1/32 longer" (hold: u8, seed: u8) {
   var rng = random.new(seed), peak = Peak.new(hold, 0.01), samples = List<F32>()
   for i in 0..600 {
     // The high power leaves a few spikes among small samples.

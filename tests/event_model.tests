@@ -59,7 +59,7 @@ fn events_in(samples: [F32], ends: [Int], settings: Settings) -> List<Event> {
   events
 }
 
-fn expect_agreement(meter: Meter, channel: Int, recording: Recording, settings: Settings) {
+fn expect_events_agree(meter: Meter, channel: Int, recording: Recording, settings: Settings) {
   events = events_in(recording.samples, recording.ends, settings)
   expect meter.event_count(channel) == events.size
   for number in -1..=events.size {
@@ -130,6 +130,6 @@ test "events agree with slow ones after any feeds, clears, restarts and ends" (s
       recordings[channel].ends.push(recordings[channel].samples.size)
     }
 
-    for shown, recording in recordings { expect_agreement(meter, shown, recording, settings) }
+    for shown, recording in recordings { expect_events_agree(meter, shown, recording, settings) }
   }
 }

@@ -81,7 +81,7 @@ test "an event counts after a clear that came partway to its first run" {
   expect meter.reading(0).events == 1 and meter.worst_event(0) == open(0, 3, 8.0, 1)
 }
 
-test "a NaN has no magnitude, and an infinity does" {
+test "a NaN adds nothing to an event's peak, and an infinity counts" {
   var meter = fed(short_gap, [F32.nan()])
   expect meter.worst_event(0) == open(0, 1, 0.0, 1)
 

@@ -84,7 +84,7 @@ test "idling at the same number as the noise floor is left out, and the next lar
     and level.is_near(0.316, 0.0005)
 }
 
-test "that holds for each hundredth up to 1" {
+test "idling is at a floor of any hundredth up to 1, and the next larger sample is above it" {
   hundredths = each(1..=100)
   settings = Settings { ..mono, noise_floor: F64(hundredths) / 100.0 }
   idle = F32(hundredths) / 100.0
@@ -118,7 +118,7 @@ test "a sample that's written as the floor is at it, and the next larger is abov
   expect_at_floor("{rng.below(Int(10).pow(digits))}e{rng.below(87) - 48 - digits}")
 }
 
-test "that holds for a number whose F64 is just halfway between two F32s" {
+test "a sample that's written as the floor is at it, even if its F64 is halfway between two F32s" {
   expect_at_floor("7.038531e-26")
 }
 
@@ -135,7 +135,7 @@ test "pulses whose rms is exactly the noise floor are left out" {
   expect long_term_after(settings, [(0.25, 19_200), (0.3, 4800), (0.0, 14_400)]) == 0.25
 }
 
-test "so are full-scale pulses, at each hundredth up to 1, however the floor's square rounds" {
+test "full-scale pulses at a floor of any hundredth up to 1 are left out, however its square rounds" {
   hundredths = each(1..=100)
   settings = Settings { ..mono, stretch: 10s, noise_floor: F64(hundredths) / 100.0 }
   on = hundredths * hundredths

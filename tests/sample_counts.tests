@@ -39,7 +39,7 @@ test "a stretch that's a whole number of samples at the rate as written is that 
   expect_first_stretch(Meter.new(Settings { sample_rate: 1.1, stretch: 100s + 1us }), 0.5, 111)
 }
 
-test "so is a hold" {
+test "a hold that's a whole number of samples at the rate as written is that many" {
   var meter = Meter.new(Settings { sample_rate: 0.07, peak_hold: 100s, peak_release: 0s })
   meter.feed([0.5])
   meter.feed(steady(0.0, 7))

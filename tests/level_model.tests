@@ -77,7 +77,7 @@ fn any_settings_for_averages(edit rng: Rng, unit: F64) -> Settings {
 }
 
 // Noise at one loudness, anywhere in a range of 140 dB, with a few samples that aren't finite.
-fn any_block(edit rng: Rng, unit: F64) -> List<F32> {
+fn any_noise(edit rng: Rng, unit: F64) -> List<F32> {
   gain = if rng.below(8) == 0 { 0.0 } else { unit * F64(10.0).pow(-7.0 * rng.float()) }
   glitches = [F32.nan(), F32.infinity(), -F32.infinity()]
   List.filled_by(rng.below(60), _ => {
@@ -85,7 +85,7 @@ fn any_block(edit rng: Rng, unit: F64) -> List<F32> {
   })
 }
 
-fn expect_agreement(seed: u32) {
+fn expect_averages_agree(seed: u32) {
   var rng = random.new(seed)
   unit = F64(10.0).powi(rng.below(61) - 30)
   settings = any_settings_for_averages(edit rng, unit)
@@ -93,7 +93,7 @@ fn expect_agreement(seed: u32) {
 
   var meter = Meter.new(settings), levels = List<F64>()
   for _ in 0..25 {
-    block = any_block(edit rng, unit)
+    block = any_noise(edit rng, unit)
     meter.feed(block)
     if rng.below(4) == 0 { meter.clear_overloads(0) }
     reading = meter.reading(0)
@@ -107,11 +107,16 @@ fn expect_agreement(seed: u32) {
 }
 
 test "the averages agree with slow ones, at any rate and in any unit" (seed: u32) {
-  expect_agreement(seed)
+  expect_averages_agree(seed)
 }
 
-test "they agree when the gate is 127 dB under the loudest" { expect_agreement(2_028_806_105) }
-test "they agree when the power falls by 100 dB in one sample" { expect_agreement(3_018_693_832) }
+test "the averages agree with slow ones when the gate is 127 dB under the loudest" {
+  expect_averages_agree(2_028_806_105)
+}
+
+test "the averages agree with slow ones when the power falls by 100 dB in one sample" {
+  expect_averages_agree(3_018_693_832)
+}
 
 test "a gate of any depth is judged to within 0.5 dB, over all of an F32's range" (seed: u32) {
   var rng = random.new(seed)
@@ -138,7 +143,7 @@ test "the long-term level agrees with a slow one that forgets at each restart" (
     gain = F64(10.0).powi(rng.below(21))
     var powers = List<F64>()
     for _ in 0..rng.below(12) {
-      block = any_block(edit rng, unit * gain)
+      block = any_noise(edit rng, unit * gain)
       meter.feed(block)
       powers += block.map(sample => magnitude(sample).powi(2))
       expect_long_term(meter.reading(0).long_term, powers, settings)
@@ -181,7 +186,7 @@ fn expect_ideal_peak(seed: u32) {
   var meter = Meter.new(settings), samples = List<F32>()
   for _ in 0..12 {
     // The pause lets a block's peaks run out their hold.
-    block = any_block(edit rng, unit) + steady(0.0, rng.below(2 * hold + 3))
+    block = any_noise(edit rng, unit) + steady(0.0, rng.below(2 * hold + 3))
     meter.feed(block)
     samples += block
 
@@ -195,4 +200,6 @@ test "each peak is held and then sinks, in any unit and whatever comes beside it
   expect_ideal_peak(seed)
 }
 
-test "it does when the release is far shorter than a sample" { expect_ideal_peak(2_625_687_471) }
+test "a peak is held and then sinks when its release is far shorter than a sample" {
+  expect_ideal_peak(2_625_687_471)
+}
