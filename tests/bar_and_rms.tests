@@ -2,7 +2,7 @@
 
 import math { tau }
 import meters { Meter, Settings, decibels }
-import ./helpers { each_rate, left_over, mono, steady }
+import ./helpers { each_rate, fed, left_over, mono, steady }
 
 test "the bar rises by its attack and falls by its release" {
   var meter = Meter.new(Settings { ..mono, attack: 20ms, release: 500ms })
@@ -54,4 +54,11 @@ test "mains hum gives a steady bar and its true rms" {
     expect decibels(meter.reading(0).bar, settled).abs() < 0.2
     expect meter.reading(0).rms.is_near(7.071, 0.03)
   }
+}
+
+test "a sine's height on the bar depends on the attack and the release" {
+  (attack, release, height) = each((10ms, 300ms, 0.93), (300ms, 300ms, 0.64), (300ms, 10ms, 0.21))
+  sine = List.filled_by(5 * 48_000, i => F32((tau * F64(i) / 48.0).sin()))
+  meter = fed(Settings { sample_rate: 48_000.0, attack, release }, sine)
+  expect meter.reading(0).bar.is_near(height, 0.005)
 }

@@ -3,7 +3,7 @@
 import meters { Meter, Reading, Settings }
 import random
 import ./generators { any_blocks, any_quick_settings, any_signal }
-import ./helpers { fed, kept, open, over, short_gap }
+import ./helpers { fed, kept, mono, open, over, short_gap }
 
 test "an end makes an event over at once, and later runs gather into a new one" {
   var meter = fed(short_gap, [2.0, 0.0])
@@ -115,6 +115,15 @@ test "a short burst can't keep an ended event open, and begins a new one if it b
 
   meter.feed([2.0, 0.0, 3.0, 3.0, 3.0])
   expect kept(meter) == [over(0, 3, 4.0, 1), open(4, 7, 9.0, 2)]
+}
+
+test "short bursts each side of an end and a clear add up to a run" {
+  var meter = fed(Settings { ..mono, overload_run: 3 }, [0.0, 9.0, 2.0])
+  meter.end_event(0)
+  meter.clear_overloads(0)
+  meter.feed([2.0, 0.0])
+  expect meter.reading(0) is Reading { overloads: 1, events: 1, is_latched: true, .. }
+  expect meter.worst_event(0) == open(1, 3, 9.0, 1)
 }
 
 test "an end changes no reading but its own channel's later count of events" (seed: u32) {

@@ -93,6 +93,15 @@ test "starting a frame adds and drops no sample, and does nothing on channel 0's
   }
 }
 
+test "a run carries on through a new frame, and through another channel's samples" {
+  var meter = fed(Settings { ..mono, channels: 2, overload_run: 2 }, [2.0])
+  meter.start_frame()
+  meter.feed_channel(1, [3.0])
+  meter.feed([4.0, 0.0])
+  expect meter.reading(0).overloads == 1 and kept(meter, 0) == [open(0, 2, 4.0, 1)]
+  expect meter.reading(1).overloads == 0 and meter.reading(1).peak == 3.0
+}
+
 test "each take's samples reach their own channels, wherever the last one was cut" (seed: u32) {
   var rng = random.new(seed)
   settings = any_quick_settings(edit rng)

@@ -1,7 +1,7 @@
 // The long-term level: its stretches, its average and its gate.
 
 import meters { Meter, Settings }
-import ./helpers { each_rate, expect_first_stretch, long_term_after, mono }
+import ./helpers { each_rate, expect_first_stretch, fed, long_term_after, mono, steady }
 
 test "there's no long-term level until a stretch with some signal has finished" {
   expect long_term_after(mono, [(0.5, 399)]) is none
@@ -28,6 +28,13 @@ test "the gate is measured from the mean power" {
   expect long_term_after(Settings { ..mono, gate_db: 14.1 }, [(1.0, 400), (7.0, 400)]) == 5.0
 }
 
+test "the samples' unit can decide whether a stretch within 0.5 dB of the gate is kept" {
+  (unit, expected): (F32, F64) = each((1.0, 0.317), (32_768.0, 0.419))
+  parts: List<(F32, Size)> = [(unit, 4000), (0.1 * unit, 20_000), (0.104 * unit, 20_000)]
+  expect long_term_after(mono, parts) is some(level)
+    and (level / F64(unit)).is_near(expected, 0.0005)
+}
+
 test "a deep gate tells two quiet levels apart" {
   // The mean power is 4.8 dB under the loud stretch, so these are about 1 dB each side of the gate.
   gate_db = each(30.0, 60.0, 120.0)
@@ -50,4 +57,23 @@ test "a deep gate still leaves out what's far below it" {
 test "a stretch keeps its length at any rate" {
   (sample_rate, per_80ms) = each_rate()
   expect_first_stretch(Meter.new(Settings { sample_rate, stretch: 400ms }), 0.5, 5 * per_80ms)
+}
+
+test "a stretch that's partly a pause counts for less, so it matters where short bursts start" {
+  var bursts = List<(F32, Size)>()
+  for _ in 0..10 { bursts += [(0.5, 400), (0.0, 1600)] }
+  expect long_term_after(mono, bursts) == 0.5
+
+  bursts.insert(0, (0.0, 200))
+  expect long_term_after(mono, bursts) is some(level) and level.is_near(0.354, 0.0005)
+}
+
+test "the unfinished stretch doesn't count, even after an end and a new frame" {
+  var meter = fed(mono, steady(0.1, 400) + steady(0.9, 399))
+  meter.end_event(0)
+  meter.start_frame()
+  expect meter.reading(0).long_term is some(level) and level.is_near(0.1, 1e-7)
+
+  meter.feed([0.9])
+  expect meter.reading(0).long_term is some(level) and level.is_near(0.9, 1e-7)
 }

@@ -3,7 +3,7 @@
 import meters { Meter, Reading, Settings }
 import random
 import ./generators { any_blocks, any_quick_settings, any_signal }
-import ./helpers { mono, steady }
+import ./helpers { fed, kept, mono, open, steady }
 
 test "a run that spans blocks is one overload, latched until its own channel is cleared" {
   var meter = Meter.new(Settings { ..mono, channels: 2, overload_level: 8.0, overload_run: 2 })
@@ -38,4 +38,13 @@ test "each run is counted once and stays latched, wherever the clears fall" (see
   runs = samples.split_where(sample => -1.0 < sample < 1.0)
   expect cleared + meter.reading(0).overloads
     == runs.count(run => run.size >= settings.overload_run)
+}
+
+test "24-bit audio that's clipped at the top overloads only if the level is lowered to it" {
+  top: F32 = 8_388_607.0 / 8_388_608.0
+  expect fed(mono, steady(top, 100)).reading(0) is Reading { overloads: 0, is_latched: false, .. }
+
+  meter = fed(Settings { ..mono, overload_level: top }, steady(top, 100))
+  expect meter.reading(0) is Reading { overloads: 1, is_latched: true, .. }
+  expect kept(meter) == [open(0, 100, F64(top), 1)]
 }

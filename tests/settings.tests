@@ -64,6 +64,57 @@ test "a bad channel count is named even if the rate is bad too" {
   expect Meter.new(Settings { sample_rate: 0.0, channels: each(-1, 65_536) }) fails :channels
 }
 
+test "a bad hold, stretch or gap is named after the other settings, and in that order" {
+  expect Meter.new(Settings { ..mono, event_gap: -1ms, events_kept: 0 }) fails :events_kept
+  expect Meter.new(Settings { ..mono, event_gap: -1ms, stretch: 0s }) fails :stretch
+  expect Meter.new(Settings { ..mono, peak_hold: -1ms, gate_db: -1.0 }) fails :gate_db
+  expect Meter.new(Settings { ..mono, peak_hold: -1ms, stretch: 0s }) fails :peak_hold
+}
+
+const refusal_order: List<InvalidSetting> = [
+  :channels,
+  :sample_rate,
+  :attack,
+  :release,
+  :averaging,
+  :peak_release,
+  :overload_level,
+  :overload_run,
+  :noise_floor,
+  :gate_db,
+  :events_kept,
+  :peak_hold,
+  :stretch,
+  :event_gap,
+]
+
+fn spoil(edit settings: Settings, setting: InvalidSetting) {
+  match setting {
+    :sample_rate => settings.sample_rate = 0.0
+    :channels => settings.channels = 0
+    :attack => settings.attack = -1ms
+    :release => settings.release = -1ms
+    :averaging => settings.averaging = -1ms
+    :peak_hold => settings.peak_hold = -1ms
+    :peak_release => settings.peak_release = -1ms
+    :overload_level => settings.overload_level = 0.0
+    :overload_run => settings.overload_run = 0
+    :stretch => settings.stretch = 0s
+    :noise_floor => settings.noise_floor = -1.0
+    :gate_db => settings.gate_db = -1.0
+    :event_gap => settings.event_gap = -1ms
+    :events_kept => settings.events_kept = 0
+  }
+}
+
+test "of several bad settings, the first in NOTES.md's order is named" {
+  var settings = mono
+  for setting in reverse refusal_order {
+    spoil(edit settings, setting)
+    expect Meter.new(settings) fails refused and refused == setting
+  }
+}
+
 test "a hold, a stretch or a gap may last up to 2^56 samples" {
   longest = Settings { sample_rate: F64(1 << 56), peak_hold: 1s, stretch: 1s }
   expect Meter.new(longest) succeeds
