@@ -43,20 +43,16 @@ pub type Channel {
 pub fn Channel.new(settings: Settings) -> Channel fails InvalidSetting {
   claim if succeeds { result.is_new_from(settings) }
 
-  settings.check()
+  counts = settings.check()
   rate = settings.sample_rate
-  hold = settings.samples_in(settings.peak_hold) else fail :peak_hold
-  stretch = settings.samples_in(settings.stretch) else fail :stretch
-  if stretch == 0 { fail :stretch }
-  gap = settings.samples_in(settings.event_gap) else fail :event_gap
 
   Channel {
     bar: Follower.new(settings.attack, settings.release, rate),
     power: Follower.new(settings.averaging, settings.averaging, rate),
-    peak: Peak.new(hold, share_per_sample(settings.peak_release, rate)),
-    long_term: LongTerm.new(stretch, settings.silent_level(), settings.gate_db),
+    peak: Peak.new(counts.peak_hold, share_per_sample(settings.peak_release, rate)),
+    long_term: LongTerm.new(counts.stretch, settings.silent_level(), settings.gate_db),
     overloads: Overloads.new(
-      settings.overload_level, settings.overload_run, gap, settings.events_kept,
+      settings.overload_level, settings.overload_run, counts.event_gap, settings.events_kept,
     ),
   }
 }

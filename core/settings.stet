@@ -59,9 +59,12 @@ InvalidSetting is Shown {
   fn text(self) -> Text { "{@name} must be {@requirement}" }
 }
 
-// Checks all but `peak_hold`, `stretch` and `event_gap`, which are checked as they're turned into
-// samples.
-internal fn Settings.check(self) fails InvalidSetting {
+// The times that are counted in whole samples.
+internal data SampleCounts { peak_hold: Size, stretch: Size, event_gap: Size }
+
+// Refuses the first bad setting, or else returns what the times come to in samples. No other code
+// refuses a setting, so the order here decides which of several bad ones is named.
+internal fn Settings.check(self) -> SampleCounts fails InvalidSetting {
   // This comes first, so that a bad count is named even if the rest of its header is damaged too.
   if not (1 <= @channels <= max_channels) { fail :channels }
   if not (@sample_rate.is_finite() and @sample_rate > 0.0) { fail :sample_rate }
@@ -74,10 +77,17 @@ internal fn Settings.check(self) fails InvalidSetting {
   if not (@noise_floor.is_finite() and @noise_floor >= 0.0) { fail :noise_floor }
   if @gate_db.is_nan() or @gate_db < 0.0 { fail :gate_db }
   if not (1 <= @events_kept <= max_events_kept) { fail :events_kept }
+
+  peak_hold = @samples_in(@peak_hold) else fail :peak_hold
+  stretch = @samples_in(@stretch) else fail :stretch
+  if stretch == 0 { fail :stretch }
+  event_gap = @samples_in(@event_gap) else fail :event_gap
+
+  SampleCounts { peak_hold, stretch, event_gap }
 }
 
 // Returns how many samples it takes to cover `time`, or none if it's negative or too long.
-internal fn Settings.samples_in(self, time: Duration) -> Size? {
+fn Settings.samples_in(self, time: Duration) -> Size? {
   require @sample_rate.is_finite(), @sample_rate > 0.0
 
   claim (result is not none) == is_countable(time, @sample_rate)
