@@ -4,6 +4,7 @@
 import ./events { Event }
 import ./follower { Follower, share_per_sample }
 import ./long_term { LongTerm }
+import ./noise_floor { NoiseFloor }
 import ./overloads { Overloads, matches_history }
 import ./peak { Peak, covers_recent }
 import ./settings { InvalidSetting, Settings, is_rounded_up }
@@ -50,7 +51,7 @@ pub fn Channel.new(settings: Settings) -> Channel fails InvalidSetting {
     bar: Follower.new(settings.attack, settings.release, rate),
     power: Follower.new(settings.averaging, settings.averaging, rate),
     peak: Peak.new(counts.peak_hold, share_per_sample(settings.peak_release, rate)),
-    long_term: LongTerm.new(counts.stretch, settings.silent_level(), settings.gate_db),
+    long_term: LongTerm.new(counts.stretch, NoiseFloor.new(settings.noise_floor), settings.gate_db),
     overloads: Overloads.new(
       settings.overload_level, settings.overload_run, counts.event_gap, settings.events_kept,
     ),

@@ -128,14 +128,6 @@ proof fn whole_stays_whole(samples: F64, count: Int) {
   }
 }
 
-// Returns the highest level that's at the noise floor. A sample that's written as the same number
-// is an F32, so it may be a little higher than the floor itself.
-internal fn Settings.silent_level(self) -> F64 {
-  // This reads the floor's digits, since `F32(@noise_floor)` rounds twice and can be a step off.
-  if "{@noise_floor}".to_f32() is some(sample) and F64(sample) > @noise_floor { return F64(sample) }
-  @noise_floor
-}
-
 // The claims are written in terms of these definitions, which call none of the code above.
 
 // Whether one setting meets its requirement. A NaN never does.
