@@ -9,7 +9,7 @@ import ./overloads { Overloads, matches_history }
 import ./peak { Peak, covers_recent }
 import ./settings { InvalidSetting, Settings, is_rounded_up }
 import ./spans {
-  Span, ends_carry_on, events_are_apart, events_in, events_only_grow, gap_after,
+  EventRules, Span, ends_carry_on, events_are_apart, events_in, events_only_grow, gap_after,
   later_ends_are_ignored, run_length,
 }
 
@@ -110,13 +110,12 @@ spec fn Channel.received(self) -> [F32] { @peak.samples }
 // How many of them came before each call of `end_event`.
 spec fn Channel.ends(self) -> [Int] { @overloads.history.ends }
 
+spec fn Channel.event_rules(self) -> EventRules { @overloads.rules() }
+
 // Whether a reading's peak covers all that's within the hold time, and its overloads are exact.
 pub spec fn Channel.is_shown_by(self, reading: Reading) -> Bool {
   covers_recent(reading.peak, @received(), @peak.hold)
-    and matches_history(
-      reading.overloads, reading.is_latched, @overloads.history, @overloads.level,
-      @overloads.shortest_run,
-    )
+    and matches_history(reading.overloads, reading.is_latched, @overloads.history, @event_rules())
 }
 
 // Whether each sample so far has a number that fits in an Int, as it does for millions of years.
@@ -128,9 +127,7 @@ pub spec fn Channel.is_in_run(self) -> Bool {
 }
 
 // Every event in the samples that the channel has been given.
-spec fn Channel.true_events(self) -> [Span] {
-  events_in(@received(), @ends(), @overloads.level, @overloads.shortest_run, @overloads.log.gap)
-}
+spec fn Channel.true_events(self) -> [Span] { events_in(@received(), @ends(), @event_rules()) }
 
 pub spec fn Channel.true_event_count(self) -> Int { @true_events().size }
 
@@ -141,7 +138,7 @@ pub spec fn Channel.is_true_event(self, number: Int, event: Event) -> Bool {
   // Any overloaded samples at the end may yet become a run.
   next_start = @received().size - run_length(@received(), @overloads.level)
   span = @true_events().get(number) else return false
-  gap = gap_after(span, @received().size, @ends(), @overloads.shortest_run, @overloads.log.gap)
+  gap = gap_after(span, @received().size, @ends(), @event_rules())
   event.shows(span, next_start, gap)
 }
 
@@ -197,9 +194,7 @@ pub spec fn Channel.has_all_but_events_of(self, other: Channel) -> Bool {
 
 spec fn Channel.has_rules_of(self, other: Channel) -> Bool {
   @peak.hold == other.peak.hold
-    and identical(@overloads.level, other.overloads.level)
-    and @overloads.shortest_run == other.overloads.shortest_run
-    and @overloads.log.gap == other.overloads.log.gap
+    and identical(@event_rules(), other.event_rules())
     and @events_kept() == other.events_kept()
     and @long_term.has_rules_of(other.long_term)
 }
@@ -229,25 +224,11 @@ pub proof fn event_carries_on(before: Channel, after: Channel, event: Event, aga
     }
   }
 
-  rules = after.overloads
-  later_ends_are_ignored(
-    before.received(),
-    before.ends(),
-    after.ends(),
-    rules.level,
-    rules.shortest_run,
-    rules.log.gap,
-  )
-  events_are_apart(before.received(), before.ends(), rules.level, rules.shortest_run, rules.log.gap)
-  events_are_apart(after.received(), after.ends(), rules.level, rules.shortest_run, rules.log.gap)
-  events_only_grow(
-    after.received(),
-    before.received().size,
-    after.ends(),
-    rules.level,
-    rules.shortest_run,
-    rules.log.gap,
-  )
+  rules = after.event_rules()
+  later_ends_are_ignored(before.received(), before.ends(), after.ends(), rules)
+  events_are_apart(before.received(), before.ends(), rules)
+  events_are_apart(after.received(), after.ends(), rules)
+  events_only_grow(after.received(), before.received().size, after.ends(), rules)
 }
 
 // What the channel becomes if it's given these samples one at a time.

@@ -2,8 +2,8 @@
 
 import ./events { Event, EventLog, SampleNumber }
 import ./spans {
-  events_are_apart, events_in, later_ends_are_ignored, peak_from, run_length, run_lengths,
-  sample_is_added,
+  EventRules, events_are_apart, events_in, later_ends_are_ignored, peak_from, run_length,
+  run_lengths, sample_is_added,
 }
 
 pub type Overloads {
@@ -25,7 +25,7 @@ pub type Overloads {
 } where 0 <= run <= shortest_run and shortest_run >= 1
   claim 0 <= @history.cleared_at <= @history.samples.size
   claim @run == min(run_length(@history.samples, @level), @shortest_run)
-  claim matches_history(@count, @is_latched, @history, @level, @shortest_run)
+  claim matches_history(@count, @is_latched, @history, @rules())
   claim @run_start <= @position and @log.latest_end() <= @position
   claim if @run == @shortest_run { @log.count > 0 and @log.latest_end() == @position }
   claim @log.has_worst() == @is_latched
@@ -35,7 +35,7 @@ pub type Overloads {
       and identical(@run_peak, peak_from(@history.samples, @run_start))
   }
   claim if @position == @history.samples.size {
-    identical(@log.all, events_in(@history.samples, @history.ends, @level, @shortest_run, @log.gap))
+    identical(@log.all, events_in(@history.samples, @history.ends, @rules()))
   }
   claim if @position == @history.samples.size and @run < @shortest_run and @log.count > 0 {
     @log.latest_end() < @run_start
@@ -60,7 +60,7 @@ pub fn Overloads.add(edit self, sample: F32) {
   // No sample can undo an overload.
   claim @count >= old @count and if old @is_latched { @is_latched }
 
-  proof sample_is_added(@history.samples, sample, @history.ends, @level, @shortest_run, @log.gap)
+  proof sample_is_added(@history.samples, sample, @history.ends, @rules())
   @history = proof_only(History { ..@history, samples: @history.samples + [sample] })
 
   // Sample numbers stop at the largest Int, since an Event can't show more and this mustn't panic.
@@ -105,12 +105,10 @@ pub fn Overloads.end_event(edit self) {
 
   claim identical(@history, History { ..old @history, ends })
 
-  proof events_are_apart(@history.samples, @history.ends, @level, @shortest_run, @log.gap)
+  proof events_are_apart(@history.samples, @history.ends, @rules())
 
   // The events so far stay as they are.
-  proof later_ends_are_ignored(
-    @history.samples, @history.ends, ends, @level, @shortest_run, @log.gap,
-  )
+  proof later_ends_are_ignored(@history.samples, @history.ends, ends, @rules())
   @history = proof_only(History { ..@history, ends })
   @log.end_latest()
 }
@@ -118,6 +116,12 @@ pub fn Overloads.end_event(edit self) {
 pub fn Overloads.event(self, number: Int) -> Event? { @log.get(number, @run_start) }
 
 pub fn Overloads.worst_event(self) -> Event? { @log.worst(@run_start) }
+
+// The claims on overloads are written in terms of these definitions.
+
+pub spec fn Overloads.rules(self) -> EventRules {
+  EventRules { level: @level, shortest_run: @shortest_run, gap: @log.gap }
+}
 
 // Whether the two count and latch runs alike, whatever their events.
 pub spec fn Overloads.has_runs_of(self, other: Overloads) -> Bool {
@@ -135,12 +139,11 @@ pub spec fn matches_history(
   count: Int,
   is_latched: Bool,
   history: History,
-  level: F32,
-  shortest_run: Int,
+  rules: EventRules,
 ) -> Bool {
-  lengths = run_lengths(history.samples, history.cleared_at, level)
+  lengths = run_lengths(history.samples, history.cleared_at, rules.level)
 
   // A run passes through each length once, so this counts it once, however long it lasts.
-  count == min(lengths.count(length => length == shortest_run), Int.max_value())
-    and is_latched == lengths.any(length => length >= shortest_run)
+  count == min(lengths.count(length => length == rules.shortest_run), Int.max_value())
+    and is_latched == lengths.any(length => length >= rules.shortest_run)
 }
