@@ -118,8 +118,7 @@ pub spec fn Channel.is_shown_by(self, reading: Reading) -> Bool {
     and matches_history(reading.overloads, reading.is_latched, @overloads.history, @event_rules())
 }
 
-// Whether each sample so far has a number that fits in an Int, as it does for millions of years.
-pub spec fn Channel.is_numbered(self) -> Bool { @received().size <= Int.max_value() }
+pub spec fn Channel.is_numbered(self) -> Bool { @overloads.history.is_numbered() }
 
 // Whether the last sample was in a run that's been counted.
 pub spec fn Channel.is_in_run(self) -> Bool {

@@ -23,25 +23,34 @@ pub type Overloads {
   pub readonly history: ProofOnly<History> =
     proof_only(History { samples: [], cleared_at: 0, ends: [] }),
 } where 0 <= run <= shortest_run and shortest_run >= 1
+  // The last clear and each end came at some point in the samples so far.
   claim 0 <= @history.cleared_at <= @history.samples.size
+  claim every at in @history.ends { at <= @history.samples.size }
+  // The current run, the count and the latch are what those samples call for.
   claim @run == min(run_length(@history.samples, @level), @shortest_run)
   claim matches_history(@count, @is_latched, @history, @rules())
-  claim @run_start <= @position and @log.latest_end() <= @position
-  claim if @run == @shortest_run { @log.count > 0 and @log.latest_end() == @position }
+  // There's a worst event exactly when the latch is closed.
   claim @log.has_worst() == @is_latched
+  // `position` counts the samples until it's full, and no run or event lies beyond it.
   claim @position == min(@history.samples.size, Int.max_value())
-  claim if @position == @history.samples.size {
+  claim @run_start <= @position and @log.latest_end() <= @position
+  // A run that's been counted and is still going is the end of the latest event.
+  claim if @run == @shortest_run { @log.count > 0 and @log.latest_end() == @position }
+  // The rest hold until the sample numbers run out. The current run's start and peak are exact.
+  claim if @history.is_numbered() {
     @run_start == @position - run_length(@history.samples, @level)
       and identical(@run_peak, peak_from(@history.samples, @run_start))
   }
-  claim if @position == @history.samples.size {
+  // The log has had exactly the events that are in the samples.
+  claim if @history.is_numbered() {
     identical(@log.all, events_in(@history.samples, @history.ends, @rules()))
   }
-  claim if @position == @history.samples.size and @run < @shortest_run and @log.count > 0 {
+  // Unless a counted run is going, the next run will be clear of the latest event.
+  claim if @history.is_numbered() and @run < @shortest_run and @log.count > 0 {
     @log.latest_end() < @run_start
   }
-  claim every at in @history.ends { at <= @history.samples.size }
-  claim if @position == @history.samples.size {
+  // The log takes an event as ended just if an end came after its first run was counted.
+  claim if @history.is_numbered() {
     every span in @log.all {
       (span.start < @log.ended_before)
         == any at in @history.ends { span.start + @shortest_run <= at }
@@ -133,6 +142,9 @@ pub spec fn Overloads.has_runs_of(self, other: Overloads) -> Bool {
 
 // Every sample so far, and how many of them came before the last clear and before each end.
 pub spec data History { samples: List<F32>, cleared_at: Int, ends: List<Int> }
+
+// Whether each sample has a number that fits in an Int, as it does for millions of years.
+pub spec fn History.is_numbered(self) -> Bool { @samples.size <= Int.max_value() }
 
 // Whether a count and a latch are exactly what the samples since the last clear call for.
 pub spec fn matches_history(
