@@ -39,7 +39,7 @@ pub type Channel {
   long_term: LongTerm,
   overloads: Overloads,
 }
-  claim identical(@overloads.history.samples, @peak.samples)
+  claim @peak.holds(@overloads.history.samples)
 
 pub fn Channel.new(settings: Settings) -> Channel fails InvalidSetting {
   claim if succeeds { result.is_new_from(settings) }
@@ -105,7 +105,7 @@ pub fn Channel.worst_event(self) -> Event? { @overloads.worst_event() }
 // The claims here and in meters.stet are written in terms of these definitions.
 
 // Every sample that the channel has been given.
-spec fn Channel.received(self) -> [F32] { @peak.samples }
+spec fn Channel.received(self) -> [F32] { @overloads.history.samples }
 
 // How many of them came before each call of `end_event`.
 spec fn Channel.ends(self) -> [Int] { @overloads.history.ends }
@@ -159,6 +159,7 @@ pub spec fn Channel.is_cleared_from(self, before: Channel) -> Bool {
     and @has_rules_of(before)
     and @has_averages_of(before)
     and identical(@peak, before.peak)
+    and identical(@received(), before.received())
     and @ends() == before.ends()
 }
 
@@ -188,6 +189,7 @@ pub spec fn Channel.has_averages_of(self, other: Channel) -> Bool {
 pub spec fn Channel.has_all_but_events_of(self, other: Channel) -> Bool {
   @has_averages_of(other)
     and identical(@peak, other.peak)
+    and identical(@received(), other.received())
     and @overloads.has_runs_of(other.overloads)
 }
 

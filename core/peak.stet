@@ -23,19 +23,10 @@ pub type Peak {
   // How many more samples it takes to end the last infinity's hold. An infinity can't sink, so it
   // stays out of the slots, where it would replace a peak that can.
   infinite_for: Int = 0,
-  pub readonly samples: ProofOnly<List<F32>> = proof_only([]),
 } where span >= 1 and filled <= span and slots.size >= 1
   claim @slots.size <= 65
   claim (@slots.size - 1) * @span >= @hold
-  claim @filled >= 1 or @samples.size == 0
   claim every slot in @slots { 0.0 <= slot < F64.infinity() }
-  claim every i, sample in @samples {
-    k = slot_of(@samples.size - 1 - i, @filled, @span)
-    if k < @slots.size and sample.is_finite() { @slots[k] >= F64(sample.abs()) }
-  }
-  claim every i, sample in @samples {
-    if sample.abs() == F32.infinity() { @infinite_for > @hold - (@samples.size - 1 - i) }
-  }
 
 pub fn Peak.new(hold: Size, fall: F64) -> Peak {
   span = max(hold.ceil_div(slots_per_hold), 1)
@@ -43,7 +34,9 @@ pub fn Peak.new(hold: Size, fall: F64) -> Peak {
 }
 
 pub fn Peak.add(edit self, sample: F32) {
-  claim identical(@samples, old @samples + [sample])
+  claim every earlier: [F32] {
+    if (old self).holds(earlier) { @holds(earlier + [sample]) }
+  }
 
   if @filled == @span {
     expired = start_slot(edit @slots)
@@ -61,7 +54,6 @@ pub fn Peak.add(edit self, sample: F32) {
 
   @filled += 1
   @sinking = approach(@sinking, 0.0, @fall)
-  @samples = proof_only(@samples + [sample])
 }
 
 // Puts an empty slot at the front, and returns the oldest, which it pushes out.
@@ -77,16 +69,33 @@ fn start_slot(edit slots: [F64]) -> F64 {
 }
 
 pub fn Peak.value(self) -> F64 {
-  claim covers_recent(result, @samples, @hold)
+  claim every samples: [F32] {
+    if @holds(samples) { covers_recent(result, samples, @hold) }
+  }
 
   // No sample that's within the hold has been pushed out yet.
-  prove every i in max(@samples.size - 1 - @hold, 0)..@samples.size {
-    0 <= slot_of(@samples.size - 1 - i, @filled, @span) < @slots.size
+  prove every age in 0..=@hold {
+    if @filled >= 1 { 0 <= slot_of(age, @filled, @span) < @slots.size }
   }
 
   if @infinite_for > 0 { return F64.infinity() }
   held = @slots.max() else never
   if @sinking > held { @sinking } else { held }
+}
+
+// The claims on a peak are written in terms of these definitions.
+
+// Whether each of these samples is still in its slot if that's kept, or for an infinity, has the
+// rest of its hold to come.
+pub spec fn Peak.holds(self, samples: [F32]) -> Bool {
+  (@filled >= 1 or samples.size == 0)
+    and every i, sample in samples {
+      k = slot_of(samples.size - 1 - i, @filled, @span)
+      if k < @slots.size and sample.is_finite() { @slots[k] >= F64(sample.abs()) }
+    }
+    and every i, sample in samples {
+      if sample.abs() == F32.infinity() { @infinite_for > @hold - (samples.size - 1 - i) }
+    }
 }
 
 // Whether `peak` is at least the magnitude of the last sample and of the `hold` before it.
