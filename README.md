@@ -146,23 +146,23 @@ These hold for any samples and settings.
 - No call panics or loops forever, as long as you name a channel that the meter has, and `new` doesn't run out of memory. So a program that says `must not panic` can use the package.
 - `new` accepts exactly the settings that meet the requirements in core/settings.stet, and a refusal names one that doesn't. A channel count outside 1 to 65,535 is always refused as `channels`.
 - `new` turns a `peak_hold`, `stretch` or `event_gap` that comes to a whole number of samples into just that many, if it's up to 10^11 samples and 285 years. Any other becomes at least its time and at most one sample more, give or take one part in 10^14. The hold and the gap below are these counts.
-- Cutting a block in two, anywhere, leaves the meter exactly the same, with `feed` and with `feed_channel` (laws.stet).
+- Cutting a block in two, anywhere, leaves the meter exactly the same, with `feed` and with `feed_channel` (laws/feeding.stet).
 - Each channel gets just its own samples, in order, and `feed` starts with channel 0. Feeding or clearing one channel leaves the others alone.
 - After `start_frame`, `feed` deals from channel 0, whatever came before. The call itself leaves every channel exactly as it was, so it changes no reading or event.
 - A reading's peak is never below the magnitude of a sample within the last `peak_hold`, apart from a NaN, which has none.
 - `overloads` is exactly the number of runs that have reached `overload_run` since the last clear, up to the largest Int, where it stays.
 - The latch closes when a run is counted or a counted run carries on, and at no other time. Only a clear opens it.
 - A NaN or an infinity does just what a 0 would to the bar and the averages that the meter keeps, whatever samples follow it. That a reading shows those values is only tested.
-- A restart makes `long_term` none. Whatever calls came before or follow, it's then exactly what a new meter with the same settings would show for only that channel's later samples (restart_laws.stet).
+- A restart makes `long_term` none. Whatever calls came before or follow, it's then exactly what a new meter with the same settings would show for only that channel's later samples (laws/restart.stet).
 - A restart changes no other reading and no event on any channel, then or after any later calls.
-- `end_event` leaves the reading and `event_count` as they were. After any later calls, every reading is what it would have been without it, apart from that channel's `events`, and the other channels are exactly the same (end_laws.stet).
+- `end_event` leaves the reading and `event_count` as they were. After any later calls, every reading is what it would have been without it, apart from that channel's `events`, and the other channels are exactly the same (laws/events.stet).
 - There's a worst event exactly when the latch is closed.
 - `event` gives an event for just the latest `events_kept` numbers.
 
 These hold for a channel's first 2^63 - 1 samples, which is 6 million years at 48 kHz.
 - `event_count`, and the `start`, `length`, `peak` and `runs` of every event that you're shown, are exactly as [Overload events](#overload-events) defines them, whatever clears and restarts came between. Every counted run is in exactly one event (core/spans.stet).
-- Once an event is over, it's the same whenever you see it again, by its number or as the worst (event_laws.stet).
-- An event that you've ended never gets another run, whatever calls follow (end_laws.stet).
+- Once an event is over, it's the same whenever you see it again, by its number or as the worst (laws/events.stet).
+- An event that you've ended never gets another run, whatever calls follow (laws/events.stet).
 - `end_event` makes the latest event over, and leaves its other fields as they were. But if the channel's last sample was in a counted run, the event isn't over yet, and the rest of that run can still add to its `length` and `peak`.
 
 The compiler also checks that feeding, starting a frame, reading, clearing, restarting and ending an event never allocate, except in a JavaScript build.

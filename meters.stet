@@ -6,7 +6,8 @@ pub module
 must not panic
 must terminate
 
-part end_laws, event_laws, laws, restart_laws
+// The laws that compare several calls, none of which is compiled.
+part laws/calls, laws/events, laws/feeding, laws/restart
 
 import ./core/channel as channels { Channel }
 import ./core/events

@@ -2,15 +2,6 @@
 
 part of meters
 
-// The calls that change a meter.
-type Call =
-  | feed(List<F32>)
-  | start_frame
-  | feed_channel(Size, List<F32>)
-  | clear_overloads(Size)
-  | restart_long_term(Size)
-  | end_event(Size)
-
 // A channel's long-term level is a new meter's, for just its own samples since its last restart.
 pub proof fn restart_forgets(settings: Settings, calls: [Call], channel: Size) {
   require channel < settings.channels
@@ -38,41 +29,12 @@ pub proof fn restart_keeps_the_rest(meter: Meter, channel: Size, later: [Call], 
   restart_stays_apart(meter, channel, later, shown)
 }
 
-// What the meter becomes if these calls are made in order.
-spec fn Meter.after(self, calls: [Call]) -> Meter {
-  claim result.channels.size == @channels.size
-
-  last = calls.last() else return self
-  called(@after(calls[..calls.size - 1]), last)
-}
-
-// Lets a claim make a call. One that names a missing channel would panic, so it's left out.
-fn called(take meter: Meter, call: Call) -> Meter {
-  count = meter.channel_count()
-  match call {
-    :feed(block) => meter.feed(block)
-    :start_frame => meter.start_frame()
-    :feed_channel(channel, block) => if channel < count { meter.feed_channel(channel, block) }
-    :clear_overloads(channel) => if channel < count { meter.clear_overloads(channel) }
-    :restart_long_term(channel) => if channel < count { meter.restart_long_term(channel) }
-    :end_event(channel) => if channel < count { meter.end_event(channel) }
-  }
-
-  meter
-}
-
 // The samples that `calls` give a channel after the last of them that restarts it.
 spec fn since_restart(meter: Meter, calls: [Call], channel: Size) -> [F32] {
   last = calls.last() else return []
   earlier = calls[..calls.size - 1]
-  samples = since_restart(meter, earlier, channel)
-  match last {
-    :feed(block) =>
-      samples + samples_of(channel, block, meter.after(earlier).turn, meter.channels.size)
-    :feed_channel(named, block) if named == channel => samples + block
-    :restart_long_term(named) if named == channel => []
-    else => samples
-  }
+  if last is :restart_long_term(named) and named == channel { return [] }
+  since_restart(meter, earlier, channel) + samples_given(meter.after(earlier), last, channel)
 }
 
 proof fn long_term_starts_over(fresh: Meter, calls: [Call], channel: Size) {
@@ -88,7 +50,7 @@ proof fn long_term_starts_over(fresh: Meter, calls: [Call], channel: Size) {
     long_term_starts_over(fresh, earlier, channel)
     before = fresh.after(earlier)
     samples = since_restart(fresh, earlier, channel)
-    added = since_restart(before, [last], channel)
+    added = samples_given(before, last, channel)
     channel_resumes(start, samples, added)
     readings_stay_apart(before.channels[channel], start.after(samples), added)
 
@@ -130,7 +92,7 @@ proof fn call_stays_apart(one: Meter, other: Meter, call: Call, shown: Size) {
     identical(called(one, call).channels[shown], called(other, call).channels[shown])
   }
 
-  readings_stay_apart(one.channels[shown], other.channels[shown], since_restart(one, [call], shown))
+  readings_stay_apart(one.channels[shown], other.channels[shown], samples_given(one, call, shown))
 }
 
 // The long-term level and the other readings don't affect each other.

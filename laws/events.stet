@@ -1,6 +1,36 @@
-// What ending an event does, whatever calls come before and after it. Nothing here is compiled.
+// What becomes of an event that's over or has been ended, whatever calls come before and after.
+// Nothing here is compiled.
 
 part of meters
+
+// Once an event is over, it's the same whenever and however it's seen again.
+pub proof fn over_is_final(
+  meter: Meter,
+  channel: Size,
+  first: Lookup,
+  later: [Call],
+  second: Lookup,
+) {
+  require channel < meter.channel_count(), meter.after(later).channels[channel].is_numbered()
+
+  claim if meter.look_up(channel, first) is some(event)
+      and event.is_over
+      and meter.after(later).look_up(channel, second) is some(again)
+      and (again.start == event.start or (first is :number(_) and second == first)) {
+    identical(again, event)
+  }
+
+  channel_carries_on(meter, channel, later)
+  if meter.look_up(channel, first) is some(event)
+      and meter.after(later).look_up(channel, second) is some(again) {
+    channels.event_carries_on(
+      meter.channels[channel],
+      meter.after(later).channels[channel],
+      event,
+      again,
+    )
+  }
+}
 
 // An event that's been ended never gets another run, whenever and however it's seen again.
 pub proof fn ended_takes_no_runs(meter: Meter, channel: Size, later: [Call], lookup: Lookup) {
@@ -42,6 +72,26 @@ pub proof fn end_keeps_the_rest(meter: Meter, channel: Size, later: [Call], show
   end_stays_apart(meter, channel, later, shown)
 }
 
+// The ways to ask for an event.
+type Lookup = number(Int) | worst
+
+spec fn Meter.look_up(self, channel: Size, lookup: Lookup) -> Event? {
+  require channel < @channel_count()
+
+  match lookup {
+    :number(number) => @event(channel, number)
+    :worst => @worst_event(channel)
+  }
+}
+
+proof fn channel_carries_on(meter: Meter, channel: Size, calls: [Call]) {
+  require channel < meter.channels.size
+
+  claim meter.after(calls).channels[channel].carries_on_from(meter.channels[channel])
+
+  if calls.size > 0 { channel_carries_on(meter, channel, calls[..calls.size - 1]) }
+}
+
 proof fn end_stays_apart(meter: Meter, channel: Size, later: [Call], shown: Size) {
   require shown < meter.channels.size
 
@@ -70,11 +120,7 @@ proof fn call_ignores_events(one: Meter, other: Meter, call: Call, shown: Size) 
   claim called(one, call).turn == called(other, call).turn
   claim called(one, call).channels[shown].has_all_but_events_of(called(other, call).channels[shown])
 
-  samples_ignore_events(
-    one.channels[shown],
-    other.channels[shown],
-    since_restart(one, [call], shown),
-  )
+  samples_ignore_events(one.channels[shown], other.channels[shown], samples_given(one, call, shown))
 }
 
 proof fn samples_ignore_events(one: Channel, other: Channel, samples: [F32]) {

@@ -1,4 +1,4 @@
-// Laws that compare several calls. Nothing here is compiled.
+// What feeding does, however the samples are divided and dealt. Nothing here is compiled.
 
 part of meters
 
@@ -7,15 +7,15 @@ part of meters
 pub proof fn feed_ignores_cuts(meter: Meter, samples: [F32], cut: Size) {
   require cut <= samples.size
 
-  claim if fed(meter, samples) returns whole
-      and fed(meter, samples[..cut]) returns halfway
-      and fed(halfway, samples[cut..]) returns divided {
+  claim if called(meter, :feed(samples)) returns whole
+      and called(meter, :feed(samples[..cut])) returns halfway
+      and called(halfway, :feed(samples[cut..])) returns divided {
     identical(divided, whole)
   }
 
-  if fed(meter, samples) returns whole
-      and fed(meter, samples[..cut]) returns halfway
-      and fed(halfway, samples[cut..]) returns divided {
+  if called(meter, :feed(samples)) returns whole
+      and called(meter, :feed(samples[..cut])) returns halfway
+      and called(halfway, :feed(samples[cut..])) returns divided {
     dealing_resumes(meter, samples, cut, halfway, divided, whole)
   }
 }
@@ -24,9 +24,9 @@ pub proof fn feed_ignores_cuts(meter: Meter, samples: [F32], cut: Size) {
 pub proof fn feed_channel_ignores_cuts(meter: Meter, channel: Size, samples: [F32], cut: Size) {
   require channel < meter.channel_count(), cut <= samples.size
 
-  claim if fed_channel(meter, channel, samples) returns whole
-      and fed_channel(meter, channel, samples[..cut]) returns halfway
-      and fed_channel(halfway, channel, samples[cut..]) returns divided {
+  claim if called(meter, :feed_channel(channel, samples)) returns whole
+      and called(meter, :feed_channel(channel, samples[..cut])) returns halfway
+      and called(halfway, :feed_channel(channel, samples[cut..])) returns divided {
     identical(divided, whole)
   }
 
@@ -39,7 +39,7 @@ pub proof fn frame_deals_from_0(meter: Meter, block: [F32], channel: Size) {
 
   spec own = samples_of(channel, block, 0, meter.channel_count())
 
-  claim if fed(called(meter, :start_frame), block) returns after {
+  claim if called(called(meter, :start_frame), :feed(block)) returns after {
     identical(after.channels[channel], meter.channels[channel].after(own))
   }
 }
@@ -55,18 +55,6 @@ pub proof fn bad_sample_is_silence(meter: Meter, channel: Size, bad: F32, later:
   if later.size > 0 {
     bad_sample_is_silence(meter, channel, bad, later[..later.size - 1])
   }
-}
-
-fn fed(take meter: Meter, block: [F32]) -> Meter {
-  meter.feed(block)
-  meter
-}
-
-fn fed_channel(take meter: Meter, channel: Size, block: [F32]) -> Meter {
-  require channel < meter.channel_count()
-
-  meter.feed_channel(channel, block)
-  meter
 }
 
 proof fn dealing_resumes(
