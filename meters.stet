@@ -7,9 +7,9 @@ must not panic
 must terminate
 
 // The laws that compare several calls, none of which is compiled.
-part laws/calls, laws/events, laws/feeding, laws/restart
+part laws/calls, laws/events, laws/feeding, laws/likeness, laws/restart
 
-import ./core/channel as channels { Channel }
+import ./core/channel as channels { Channel, Likeness }
 import ./core/events
 import ./core/settings as options
 

@@ -157,7 +157,7 @@ pub spec fn Channel.is_new_from(self, settings: Settings) -> Bool {
 pub spec fn Channel.is_cleared_from(self, before: Channel) -> Bool {
   @overloads.history.cleared_at == before.received().size
     and @has_rules_of(before)
-    and @has_averages_of(before)
+    and @is_like(before, :averages)
     and identical(@peak, before.peak)
     and identical(@received(), before.received())
     and @ends() == before.ends()
@@ -165,32 +165,29 @@ pub spec fn Channel.is_cleared_from(self, before: Channel) -> Bool {
 
 // Whether this is `before` with its long-term level restarted, and nothing else changed.
 pub spec fn Channel.is_restarted_from(self, before: Channel) -> Bool {
-  @has_empty_long_term() and @has_rules_of(before) and @has_the_rest_of(before)
+  @has_empty_long_term() and @has_rules_of(before) and @is_like(before, :all_but_long_term)
 }
 
 pub spec fn Channel.has_empty_long_term(self) -> Bool { @long_term.is_empty() }
 
-pub spec fn Channel.has_long_term_of(self, other: Channel) -> Bool {
-  identical(@long_term, other.long_term)
-}
+// What two channels have in common. The averages are the bar, the power and the long-term level.
+pub spec type Likeness = all | long_term | averages | all_but_long_term | all_but_events
 
-// Whether the two are the same apart from their long-term levels.
-pub spec fn Channel.has_the_rest_of(self, other: Channel) -> Bool {
-  identical(
-    (@bar, @power, @peak, @overloads),
-    (other.bar, other.power, other.peak, other.overloads),
-  )
-}
-
-pub spec fn Channel.has_averages_of(self, other: Channel) -> Bool {
-  identical((@bar, @power, @long_term), (other.bar, other.power, other.long_term))
-}
-
-pub spec fn Channel.has_all_but_events_of(self, other: Channel) -> Bool {
-  @has_averages_of(other)
-    and identical(@peak, other.peak)
-    and identical(@received(), other.received())
-    and @overloads.has_runs_of(other.overloads)
+pub spec fn Channel.is_like(self, other: Channel, likeness: Likeness) -> Bool {
+  same_averages = identical((@bar, @power, @long_term), (other.bar, other.power, other.long_term))
+  match likeness {
+    :all => identical(self, other)
+    :long_term => identical(@long_term, other.long_term)
+    :averages => same_averages
+    :all_but_long_term => identical(
+      (@bar, @power, @peak, @overloads),
+      (other.bar, other.power, other.peak, other.overloads),
+    )
+    :all_but_events => same_averages
+      and identical(@peak, other.peak)
+      and identical(@received(), other.received())
+      and @overloads.has_runs_of(other.overloads)
+  }
 }
 
 spec fn Channel.has_rules_of(self, other: Channel) -> Bool {

@@ -69,7 +69,8 @@ pub proof fn end_keeps_the_rest(meter: Meter, channel: Size, later: [Call], show
   claim identical(reading, Reading { ..usual.reading(shown), events: reading.events })
   claim shown == channel or identical(ended.channels[shown], usual.channels[shown])
 
-  end_stays_apart(meter, channel, later, shown)
+  likeness: Likeness = if shown == channel { :all_but_events } else { :all }
+  calls_keep_likeness(called(meter, :end_event(channel)), meter, later, shown, likeness)
 }
 
 // The ways to ask for an event.
@@ -90,45 +91,4 @@ proof fn channel_carries_on(meter: Meter, channel: Size, calls: [Call]) {
   claim meter.after(calls).channels[channel].carries_on_from(meter.channels[channel])
 
   if calls.size > 0 { channel_carries_on(meter, channel, calls[..calls.size - 1]) }
-}
-
-proof fn end_stays_apart(meter: Meter, channel: Size, later: [Call], shown: Size) {
-  require shown < meter.channels.size
-
-  spec ended = called(meter, :end_event(channel))
-
-  claim ended.after(later).turn == meter.after(later).turn
-  claim ended.after(later).channels[shown].has_all_but_events_of(meter.after(later).channels[shown])
-  claim shown == channel
-    or identical(ended.after(later).channels[shown], meter.after(later).channels[shown])
-
-  if later.last() is some(last) {
-    earlier = later[..later.size - 1]
-    end_stays_apart(meter, channel, earlier, shown)
-    call_ignores_events(ended.after(earlier), meter.after(earlier), last, shown)
-    if shown != channel {
-      call_stays_apart(ended.after(earlier), meter.after(earlier), last, shown)
-    }
-  }
-}
-
-// A channel's events don't affect its other readings.
-proof fn call_ignores_events(one: Meter, other: Meter, call: Call, shown: Size) {
-  require shown < one.channels.size, one.channels.size == other.channels.size
-  require one.turn == other.turn, one.channels[shown].has_all_but_events_of(other.channels[shown])
-
-  claim called(one, call).turn == called(other, call).turn
-  claim called(one, call).channels[shown].has_all_but_events_of(called(other, call).channels[shown])
-
-  samples_ignore_events(one.channels[shown], other.channels[shown], samples_given(one, call, shown))
-}
-
-proof fn samples_ignore_events(one: Channel, other: Channel, samples: [F32]) {
-  require one.has_all_but_events_of(other)
-
-  claim one.after(samples).has_all_but_events_of(other.after(samples))
-
-  if samples.size > 0 {
-    samples_ignore_events(one, other, samples[..samples.size - 1])
-  }
 }

@@ -50,11 +50,9 @@ pub proof fn bad_sample_is_silence(meter: Meter, channel: Size, bad: F32, later:
 
   spec before = meter.channels[channel]
 
-  claim before.after([bad]).after(later).has_averages_of(before.after([0.0]).after(later))
+  claim before.after([bad]).after(later).is_like(before.after([0.0]).after(later), :averages)
 
-  if later.size > 0 {
-    bad_sample_is_silence(meter, channel, bad, later[..later.size - 1])
-  }
+  samples_keep_likeness(before.after([bad]), before.after([0.0]), later, :averages)
 }
 
 proof fn dealing_resumes(
