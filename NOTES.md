@@ -16,10 +16,7 @@
 13. No sample can stop or hang my program, and nor can a channel count outside 1 to 65,535, which is refused by name.
 
 ## Other rules
-- The bar follows each sample's magnitude, so a wave's height on it depends on the attack and release. A sine of amplitude 1 reads 0.93 by default, 0.64 if the two are equal, and 0.21 if they're swapped.
-- Stretches follow one another from a channel's first sample, or its first since a restart, and don't overlap. So one that's partly a pause counts for less, and the unfinished one doesn't count yet.
 - The gate is judged to within 0.5 dB for a channel's first 10^12 stretches, which is 12,000 years at 400 ms. A `gate_db` of infinity turns it off.
 - A run is counted as soon as it reaches `overload_run` samples, even if a clear came partway there. A change of sign doesn't end it.
 - Sample numbers and an event's count of runs stop at the largest Int, 2^63 - 1, and don't panic.
-- `feed_channel` doesn't change whose turn it is in `feed`.
 - If several settings are bad, the refusal names the first of them in this order: `channels`, `sample_rate`, `attack`, `release`, `averaging`, `peak_release`, `overload_level`, `overload_run`, `noise_floor`, `gate_db`, `events_kept`, `peak_hold`, `stretch`, `event_gap`.

@@ -18,6 +18,12 @@ test "pauses under the gate are left out of the average" {
   expect long_term_after(mono, [(0.01, 4000), (0.5, 800), (0.01, 4000), (-0.5, 400)]) == 0.5
 }
 
+test "idling is left out at 8 times as long as the running, and is averaged in at 10 times" {
+  expect long_term_after(mono, [(1.0, 400), (0.1, 8 * 400)]) == 1.0
+  expect long_term_after(mono, [(1.0, 400), (0.1, 10 * 400)]) is some(level)
+    and level.is_near(0.32, 0.005)
+}
+
 test "a long silence doesn't let quiet stretches back in" {
   expect long_term_after(mono, [(0.5, 400), (0.1, 400), (0.0, 40_000)]) == 0.5
 }
